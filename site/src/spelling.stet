@@ -1,0 +1,112 @@
+// Spells print out as cells, a character at a time. Indicators are added afterward.
+import ./cells { Cell, Role, no_dots }
+import ./signs { is_letter, is_space }
+
+// Four dots are still an ellipsis and a full stop.
+const fewest_dots_in_a_blank = 5
+
+// Spells a line from the column `start` on. A run of spaces takes one cell, or none at either end.
+pub fn spell(line: [Char], start: Int = 0) -> List<Cell> {
+  var spelled = List<Cell>(), quotes = OpenQuotes {}, column = start
+  while column < line.size {
+    if blank_size(line[column..]) is some(size) {
+      spelled.append(cells_of(signs.answer_blank, :punctuation, column, '_'))
+      column += size
+    } else if is_space(line[column]) {
+      end = column + run_size(line[column..], is_space)
+      if column > start and end < line.size {
+        spelled.push(Cell { pattern: no_dots, role: :space, column })
+      }
+
+      column = end
+    } else {
+      (sign, role) = sign_at(line, column, edit quotes)
+      spelled.append(cells_of(sign, role, column, line[column]))
+      column += 1
+    }
+  }
+
+  spelled
+}
+
+fn cells_of(sign: Str, role: Role, column: Int, print: Char) -> List<Cell> {
+  var made = sign.chars.list().map(pattern => Cell { pattern, role, column })
+  made[made.size - 1].print = print
+  made
+}
+
+fn run_size(chars: [Char], belongs: fn(Char) -> Bool) -> Int {
+  chars.find_where(char => not belongs(char)) else chars.size
+}
+
+// A blank to fill in is a row of underscores or dots, and has one sign however long it is.
+fn blank_size(chars: [Char]) -> Int? {
+  if chars[0] == '_' { return run_size(chars, char => char == '_') }
+  size = run_size(chars, char => char is '.' | '…')
+  dots = chars[..size].sum(char => if char == '…' { 3 } else { 1 })
+  if dots >= fewest_dots_in_a_blank { size } else { none }
+}
+
+fn sign_at(line: [Char], column: Int, edit quotes: OpenQuotes) -> (Text, Role) {
+  char = line[column]
+  if is_letter(char) { return ("{signs.letter(char)}", :letter) }
+  if char.is_digit() { return ("{signs.digit(char)}", :numeral) }
+  usual = signs.punctuation(char) else return ("{signs.placeholder}", :unsupported)
+
+  match char {
+    '.' if starts_word(line, column) and char_at(line, column + 1).is_digit() => (usual, :numeral)
+    '?' if starts_word(line, column) => (signs.lone_question_mark, :punctuation)
+    '"' | '“' | '”' => (quotes.double_sign(line, column) else usual, :punctuation)
+    '\'' | '‘' | '’' => (quotes.single_sign(line, column) else usual, :punctuation)
+    else => (usual, :punctuation)
+  }
+}
+
+// Beyond either end, a line reads as spaces.
+fn char_at(line: [Char], column: Int) -> Char { line.get(column) else ' ' }
+
+fn starts_word(line: [Char], column: Int) -> Bool {
+  before = line[..column].last_where(char => char is not '"' | '\'' | '“' | '‘') else ' '
+  is_space(before) or before is '(' | '[' | '{' | '-' | '–' | '—'
+}
+
+fn can_open(line: [Char], column: Int) -> Bool {
+  follows_pause = char_at(line, column - 1) is ',' | ':'
+  (starts_word(line, column) or follows_pause) and not is_space(char_at(line, column + 1))
+}
+
+fn can_close_single(line: [Char], column: Int) -> Bool {
+  next = char_at(line, column + 1)
+  line[column] is '\'' | '’' and not is_letter(next) and not next.is_digit()
+}
+
+fn is_closed_later(line: [Char], column: Int) -> Bool {
+  for later in column + 1..line.size {
+    if can_close_single(line, later) { return true }
+  }
+
+  false
+}
+
+// A keyboard has one key for both ends of a quotation, but braille has a sign for each.
+type OpenQuotes { in_double: Bool = false, in_single: Bool = false }
+
+// Gives none for a mark that is neither end, such as the one for inches.
+fn OpenQuotes.double_sign(edit self, line: [Char], column: Int) -> Text? {
+  closes = line[column] == '”' or (line[column] == '"' and @in_double)
+  @in_double = not closes and (line[column] == '“' or can_open(line, column))
+  if closes { signs.closing_quote } else if @in_double { signs.opening_quote } else { none }
+}
+
+// Gives none for an apostrophe.
+fn OpenQuotes.single_sign(edit self, line: [Char], column: Int) -> Text? {
+  if @in_single and can_close_single(line, column) {
+    @in_single = false
+    return signs.closing_single_quote
+  }
+
+  opens = line[column] == '\'' and can_open(line, column) and is_closed_later(line, column)
+  if not opens and line[column] != '‘' { return none }
+  @in_single = true
+  signs.opening_single_quote
+}

@@ -1,0 +1,43 @@
+import ./helpers { dots }
+
+fn spelled_out(print: Str) -> Text { dots(spell(print.chars.list())) }
+
+test "every letter and digit has its cell" {
+  expect spelled_out("the quick brown fox") == "⠞⠓⠑ ⠟⠥⠊⠉⠅ ⠃⠗⠕⠺⠝ ⠋⠕⠭"
+  expect spelled_out("jumps over a lazy dog") == "⠚⠥⠍⠏⠎ ⠕⠧⠑⠗ ⠁ ⠇⠁⠵⠽ ⠙⠕⠛"
+  expect spelled_out("1234567890") == spelled_out("abcdefghij")
+}
+
+test "extra spaces cost no cells" {
+  expect spelled_out("  a \t\u{a0} b  ") == "⠁ ⠃"
+  expect spelled_out("   ") == ""
+}
+
+test "a blank takes two cells, however it's typed" {
+  expect spelled_out("a {each("_", "________", ".....", "……")} b") == "⠁ ⠨⠤ ⠃"
+  expect spelled_out("a ___.") == "⠁ ⠨⠤⠲"
+  expect spelled_out(each("a....", "a….")) == "⠁⠲⠲⠲⠲"
+}
+
+test "straight quotes open and close as curly ones do" {
+  expect spelled_out(each(`"a," b "c"`, "“a,” b “c”")) == "⠦⠁⠂⠴ ⠃ ⠦⠉⠴"
+  expect spelled_out(each("'a' b", "‘a’ b")) == "⠠⠦⠁⠠⠴ ⠃"
+  expect spelled_out(`"'a'"`) == "⠦⠠⠦⠁⠠⠴⠴"
+  expect spelled_out(`a,"b"`) == "⠁⠂⠦⠃⠴"
+}
+
+test "apostrophes and inch marks aren't quotes" {
+  expect spelled_out(each("'i'd'", "‘i’d’")) == "⠠⠦⠊⠄⠙⠠⠴"
+  expect spelled_out("bees' hive") == "⠃⠑⠑⠎⠄ ⠓⠊⠧⠑"
+  expect spelled_out("'tis") == "⠄⠞⠊⠎"
+  expect spelled_out(`6"`) == "⠋⠠⠶"
+}
+
+test "a question mark by itself can't be taken for an opening quote" {
+  expect spelled_out("a? ? (?)") == "⠁⠦ ⠰⠦ ⠐⠣⠰⠦⠐⠜"
+}
+
+test "a character gets a placeholder exactly when it's unsupported" (line: List<Char>) {
+  held = spell(line).filter(cell => cell.pattern == '⠿').map(cell => line[cell.column])
+  expect held == line.filter(char => not signs.is_supported(char))
+}
