@@ -1,8 +1,7 @@
-import ./capitals { mark_capitals }
+import ./braille { translate }
 import ./helpers { dots }
-import ./spelling { spell }
 
-fn marked(print: Str) -> Text { dots(mark_numbers(mark_capitals(spell(print.chars.list())))) }
+fn marked(print: Str) -> Text { dots(translate(print.chars.list())) }
 
 test "one number sign covers a number's digits, commas and decimal point" {
   expect marked("1,00,000.50") == "⠼⠁⠂⠚⠚⠂⠚⠚⠚⠲⠑⠚"
