@@ -1,0 +1,76 @@
+// Works out what each typed line is: a heading, a paragraph of prose, or part of an exercise.
+import ./cells { text_of }
+import ./labels { Label, Style, label_of }
+import ./signs { is_space }
+
+// An exercise begins at depth 0, and takes in the deeper paragraphs that follow it. So does each of
+// its parts, from its own depth.
+pub type Kind = heading | prose | exercise(depth: Size)
+
+pub data Paragraph {
+  // Which typed line this is, counting from 0.
+  line: Int,
+  chars: List<Char>,
+  // The column where its words begin, after any "#".
+  start: Int,
+  kind: Kind,
+}
+
+pub fn lines_of(text: Str) -> List<List<Char>> {
+  text.split('\n').list().map(line => line.chars.list())
+}
+
+pub fn read_outline(text: Str) -> List<Paragraph> {
+  var paragraphs = List<Paragraph>(), nesting = Nesting {}, follows_gap = false
+  for line, chars in lines_of(text) {
+    start = words_start(chars)
+    if start < chars.size {
+      kind = nesting.place(chars, start, follows_gap)
+      paragraphs.push(Paragraph { line, chars, start, kind })
+    }
+
+    follows_gap = start == chars.size
+  }
+
+  paragraphs
+}
+
+fn words_start(chars: [Char]) -> Int {
+  start = chars.find_where(char => not is_space(char) and char != '#') else return chars.size
+  is_number_sign = start > 0 and chars[start - 1] == '#' and chars[start].is_digit()
+  if is_number_sign { start - 1 } else { start }
+}
+
+// The labels of the exercise and the parts that are still open, outermost first.
+type Nesting { open: List<Label> = [] }
+
+fn Nesting.place(edit self, chars: [Char], start: Int, follows_gap: Bool) -> Kind {
+  if chars[..start].has('#') {
+    @open.clear()
+    return :heading
+  }
+
+  words = text_of(chars[start..].map(char => if is_space(char) { ' ' } else { char }))
+  if label_of(words) is some(label) {
+    style = @style_here(label)
+    @open.retain(outer => Int(outer.style) < Int(style))
+    @open.push(Label { ..label, style })
+    return :exercise(@open.size - 1)
+  }
+
+  if follows_gap { @open.clear() }
+  if @open.is_empty() { :prose } else { :exercise(@open.size) }
+}
+
+// "(i)" is a letter after "(h)", and "A." is an answer to pick if it's under a question.
+fn Nesting.style_here(self, label: Label) -> Style {
+  if label.style is :exercise | :question | :number | :bullet { return label.style }
+  if label.name == "A" and @open.last()?.style is some(:question | :number) { return :choice }
+  @open.last_where(earlier => is_next_letter(earlier, label))?.style else label.style
+}
+
+fn is_next_letter(earlier: Label, later: Label) -> Bool {
+  [before] = earlier.name.bytes else return false
+  [after] = later.name.bytes else return false
+  Int(after) == Int(before) + 1
+}

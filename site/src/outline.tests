@@ -1,0 +1,35 @@
+// "H" for a heading, "P" for prose, and the depth for part of an exercise.
+fn shape(text: Str) -> Text {
+  marks = read_outline(text).map(paragraph => match paragraph.kind {
+    :heading => "H"
+    :prose => "P"
+    :exercise(depth) => "{depth}"
+  })
+
+  marks.join("")
+}
+
+test "headings, prose and exercises are told apart, and empty lines are dropped" {
+  expect shape("# Crows\n\nA crow.\nA pot.\n \n1. Who?\n2. Why?\n") == "HPP00"
+  expect shape("#Crows\n#1 crow\n#\n# 2 crows") == "HPH"
+  expect shape("") == ""
+}
+
+test "an exercise takes in the lines below it, up to a gap or a heading" {
+  expect shape("1. Fill in.\nA ___ sat.\n\nWell done.") == "01P"
+  expect shape("1. Fill in.\n# Next\nWell done.") == "0HP"
+}
+
+test "labelled parts belong to their exercise even across a gap" {
+  expect shape("1.\tPick.\n\n(a) x\n\nb.\ty\n\n2. Say.") == "0110"
+}
+
+test "parts nest" {
+  expect shape("Exercise 1\n1. x\n(a) x\n(i) x\n(ii) x\n(b) x\n2. x\nExercise 2") == "01233210"
+  expect shape("- x\n1. x\n- x") == "001"
+}
+
+test "a letter's place decides what it labels" {
+  expect shape("1. x\n(h) x\n(i) x\n(j) x") == "0111"
+  expect shape("A. Pick.\n1. x\nA. x\nB. x\n2. x\nB. Match.\n1. x") == "0122101"
+}
