@@ -7,6 +7,14 @@ import ./signs { is_space }
 // its parts, from its own depth.
 pub type Kind = heading | prose | exercise(depth: Size)
 
+pub fn Kind.depth(self) -> Size {
+  if self is :exercise(depth) { depth } else { 0 }
+}
+
+pub fn Kind.deeper(self) -> Kind {
+  if self is :exercise(depth) { :exercise(depth + 1) } else { self }
+}
+
 pub data Paragraph {
   // Which typed line this is, counting from 0.
   line: Int,

@@ -10,7 +10,7 @@ pub const continuation_sign: Pattern = '⠐'
 const heading_margin = 3
 
 pub type Indent = Int where 0 <= it <= 8
-pub type Margins = centred | indented(first: Indent, rest: Indent)
+pub type Margins = centred | right | indented(first: Indent, rest: Indent)
 
 // The cells that wrapping may neither add nor drop.
 spec fn content(row: [Cell]) -> [Cell] {
@@ -36,11 +36,18 @@ pub fn wrap(paragraph: [Cell], margins: Margins, width: Width) -> List<List<Cell
 
     kept_clear = match margins {
       :centred => 2 * heading_margin
+      :right => 0
       :indented(first, rest) => if rows.is_empty() { first } else { rest }
     }
 
     (size, is_divided) = next_break(paragraph[from..], width - kept_clear)
-    indent = if margins is :centred { (width - size) / 2 } else { kept_clear }
+    spare = width - size - (if is_divided { 1 } else { 0 })
+    indent = match margins {
+      :centred => spare / 2
+      :right => spare
+      :indented(_, _) => kept_clear
+    }
+
     rows.push(row_of(paragraph, from, from + size, indent, is_divided))
     from += size
   }
@@ -89,6 +96,6 @@ fn row_of(paragraph: [Cell], from: Int, to: Int, indent: Int, is_divided: Bool) 
   row
 }
 
-pub fn empty_cells(count: Int, column: Int) -> List<Cell> {
+fn empty_cells(count: Int, column: Int) -> List<Cell> {
   List.filled(count, Cell { pattern: no_dots, role: :space, column })
 }
