@@ -24,6 +24,9 @@ pub data Paragraph {
   kind: Kind,
 }
 
+// Part of a typed line: the characters from the column `from` up to, but not including, `to`.
+pub data Extract { line: Int, from: Int, to: Int }
+
 pub fn lines_of(text: Str) -> List<List<Char>> {
   text.split('\n').list().map(line => line.chars.list())
 }
