@@ -1,0 +1,108 @@
+// Looks for small trims that would save a sheet. Since exercises move whole, saving a line doesn't
+// always save paper, so each idea is tried by breaking the handout into sheets again.
+import ./layout { Layout, Row, margins_of, rows_of }
+import ./outline { Extract, Kind, Paragraph }
+import ./paging { paginate }
+import ./paper { Width }
+import ./signs { is_space }
+import ./wrapping { Margins }
+
+// A trim is small if it takes at most this many rows, and a third of its paragraph's cells.
+const most_rows_in_a_trim = 2
+const most_trims_in_a_saving = 3
+
+// Cutting a paragraph's last words would make it shorter by `rows`.
+pub data Trim { cut: Extract, words: Int, cells: Int, rows: Int }
+
+// Making all of these trims would leave the handout on this many sheets.
+pub data Saving { trims: List<Trim>, sheets: Int }
+
+// Each paragraph that could save a sheet by itself, easiest first. If there's none, a few may still
+// do it together.
+pub fn find_savings(layout: Layout) -> List<Saving> {
+  if layout.sheets.size < 2 { return [] }
+  kinds = layout.paragraphs.map(paragraph => paragraph.kind)
+  var savings = List<Saving>(), smallest = List<Trim>()
+  for at, paragraph in layout.paragraphs {
+    trims = small_trims(paragraph, margins_of(kinds, at), layout.paper.width)
+    smallest.extend(trims.first_items(1))
+    savings.extend(trims.filter_map(trim => saving_from(layout, [trim])).first_items(1))
+  }
+
+  if savings.is_empty() and joint_saving(layout, smallest) is some(saving) { return [saving] }
+  savings.sorted_by(saving => saving.trims[0].cells)
+}
+
+// Takes the easiest trims until a sheet is saved, and then puts back any that weren't needed.
+fn joint_saving(layout: Layout, trims: [Trim]) -> Saving? {
+  var chosen = List<Trim>()
+  for trim in trims.sorted_by(trim => trim.cells) {
+    chosen.push(trim)
+    if saving_from(layout, chosen) is not none { break }
+  }
+
+  for at in reverse 0..chosen.size {
+    if saving_from(layout, chosen[..at] + chosen[at + 1..]) is not none { _ = chosen.remove(at) }
+  }
+
+  if chosen.size > most_trims_in_a_saving { return none }
+  saving_from(layout, chosen.sorted_by(trim => trim.cut.line))
+}
+
+fn saving_from(layout: Layout, trims: [Trim]) -> Saving? {
+  rows_cut = Map.of(trims, trim => (trim.cut.line, trim.rows))
+  var kinds = List<Kind>()
+  for rows in layout.rows.chunks_by(row => row.line) {
+    kept = rows.size - (rows_cut.get(rows[0].line) else 0)
+    for row in rows[..kept] { kinds.push(row.kind) }
+  }
+
+  sheets = paginate(kinds, layout.paper.room()).size
+  if sheets < layout.sheets.size { Saving { trims, sheets } } else { none }
+}
+
+// The least that would save one row, and then two, as far as those are small.
+fn small_trims(paragraph: Paragraph, margins: Margins, width: Width) -> List<Trim> {
+  whole = rows_of(paragraph, margins, width)
+  if whole.size < 2 { return [] }
+  to = ending_start(paragraph.chars)
+  var trims = List<Trim>()
+  for earlier_words, from in word_ends(paragraph.chars[..to]).reversed() {
+    chars = paragraph.chars[..from] + paragraph.chars[to..]
+    shorter = rows_of(Paragraph { ..paragraph, chars }, margins, width)
+    (cells, rows) = (cell_count(whole) - cell_count(shorter), whole.size - shorter.size)
+    if cells * 3 > cell_count(whole) or rows > most_rows_in_a_trim { break }
+    if rows > (trims.last()?.rows else 0) {
+      cut = Extract { line: paragraph.line, from, to }
+      trims.push(Trim { cut, words: earlier_words + 1, cells, rows })
+    }
+
+    if rows == most_rows_in_a_trim { break }
+  }
+
+  trims
+}
+
+// Where a paragraph's closing punctuation begins. The shorter paragraph would still need that.
+fn ending_start(chars: [Char]) -> Int {
+  (chars.find_last_where(char => not is_space(char) and not is_closing(char)) else -1) + 1
+}
+
+fn is_closing(char: Char) -> Bool { char is '.' | '?' | '!' | ':' | '"' | '”' | '\'' | '’' }
+
+// The end of each word that has another after it.
+fn word_ends(chars: [Char]) -> List<Int> {
+  var ends = List<Int>()
+  for at in 1..(chars.find_last_where(char => not is_space(char)) else 0) {
+    if is_space(chars[at]) and not is_space(chars[at - 1]) { ends.push(at) }
+  }
+
+  ends
+}
+
+// The cells of a paragraph's words, and of the spaces between them.
+fn cell_count(rows: [Row]) -> Int {
+  written =
+    rows.sum(row => row.cells.size - (row.cells.find_where(cell => cell.role != :space) else 0))
+  written + rows.size - 1
+}
