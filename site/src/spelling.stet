@@ -15,7 +15,7 @@ pub fn spell(line: [Char], start: Int = 0) -> List<Cell> {
     } else if is_space(line[column]) {
       end = column + run_size(line[column..], is_space)
       if column > start and end < line.size {
-        spelled.push(Cell { pattern: no_dots, role: :space, column })
+        spelled.push(Cell { pattern: no_dots, role: :space, column, print: ' ' })
       }
 
       column = end
@@ -29,9 +29,11 @@ pub fn spell(line: [Char], start: Int = 0) -> List<Cell> {
   spelled
 }
 
+// When a sign has several cells, its print goes over the one that's nearest to its word.
 fn cells_of(sign: Str, role: Role, column: Int, print: Char) -> List<Cell> {
   var made = sign.chars.list().map(pattern => Cell { pattern, role, column })
-  made[made.size - 1].print = print
+  is_closing = print is ')' | ']' | '}' | '…' or sign == signs.closing_single_quote
+  made[if is_closing { 0 } else { made.size - 1 }].print = print
   made
 }
 

@@ -1,0 +1,68 @@
+// The sheets, as they'll come out of the embosser.
+import ./braille_line { BrailleLine }
+import ./cells { Cell }
+import ./desk
+import ./drawing { cell_width, print_of, row_height }
+import ./layout { Layout }
+
+pub view Sheets() {
+  <div class="sheets" style.--cells={desk.laid_out.paper.width}>
+    for index in 0..desk.laid_out.sheets.size {
+      <Sheet layout={desk.laid_out} index={index}/>
+    }
+    if desk.laid_out.sheets.is_empty() {
+      <p class="empty">"Type or paste a handout, and its braille will appear here."</p>
+    }
+  </div>
+}
+
+view Sheet(layout: Layout, index: Int) {
+  span = layout.sheets.get(index) else return
+  paper = layout.paper
+  used = span.to - span.from
+  spare = paper.room() - used
+
+  <article class="sheet" id="sheet-{index + 1}" aria-label="Sheet {index + 1}">
+    <header>
+      <h3>"Sheet {index + 1} of {layout.sheets.size}"</h3>
+      <span>"{used} of {paper.room()} lines"</span>
+    </header>
+    for at, row in layout.rows[span.from..span.to] key at {
+      <Line number={at + 1} cells={row.cells} width={paper.width}/>
+    }
+    if spare > 0 {
+      <div class="spare" style.aspect-ratio="{paper.width * cell_width} / {spare * row_height}">
+        <p>{spare_note(layout, span.to, spare)}</p>
+      </div>
+    }
+    if paper.is_numbered and layout.embossed(index).last() is some(foot) {
+      <Line number={paper.height} cells={foot} width={paper.width}/>
+    }
+  </article>
+}
+
+view Line(number: Int, cells: [Cell], width: Int, ...div) {
+  <div class="line" ...>
+    <span class="line-number" aria-hidden="true">"{number}"</span>
+    <BrailleLine cells={cells} width={width}/>
+    <span
+      class="cell-count"
+      class.full={cells.size == width}
+      data-tip="{cells.size} of {width} cells"
+    >
+      "{cells.size}"
+    </span>
+  </div>
+}
+
+// Says why a sheet ends early. `next` is the first row that isn't on it.
+fn spare_note(layout: Layout, next: Int, spare: Int) -> Text {
+  lines = spare.with_noun("line", "lines")
+  row = layout.rows.get(next) else return "{lines} to spare"
+  opening = print_of(row.cells).words().list().first_items(4).join(" ")
+  if row.kind == :heading {
+    "{lines} left empty, to keep “{opening}” with what follows"
+  } else {
+    "{lines} left empty, to keep “{opening}…” together"
+  }
+}

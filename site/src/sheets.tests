@@ -1,0 +1,45 @@
+import test_tabs { css }
+import ./page_helpers { filler, tab_with }
+
+with test_tabs
+
+test "the dots, the tints and the print are each drawn at their own cell" {
+  tab = tab_with("3b")
+
+  // After an indent of two come dots 3456, 14, 56 and 12.
+  expect tab.attribute(css(".sheet .dots"), "d")
+    == "M46 41h0M54 25h0M54 33h0M54 41h0"
+      + "M66 25h0M74 25h0"
+      + "M94 33h0M94 41h0"
+      + "M106 25h0M106 33h0"
+  expect tab.texts(css(".sheet .print")) == ["3b"]
+  expect tab.attribute(css(".sheet .print"), "x") == "70 110"
+  expect tab.attribute(css(".sheet .tint-digit"), "transform") == "translate(40)"
+  expect tab.attribute(css(".sheet .tint-letter"), "transform") == "translate(80)"
+}
+
+test "lines wrap by cells, and each shows how many it takes" {
+  // This is 39 characters in print.
+  tab = tab_with("1. Asha and Ravi met 12 friends in Pune")
+  expect tab.texts(css(".sheet .print")) == ["1. Asha and Ravi met 12 friends in", "Pune"]
+  expect tab.texts(css(".cell-count")) == ["38", "7"]
+  expect tab.texts(css(".spare")) == ["23 lines to spare"]
+}
+
+test "a sheet that ends early says why" {
+  tab = tab_with(filler(23) + "7. Pick one of these.\n(a) hot\n(b) cold")
+  expect tab.texts(css("#sheet-2 .print")) == ["7. Pick one of these.", "(a) hot", "(b) cold"]
+  expect tab.texts(css(".sheet header span")) == ["23 of 25 lines", "3 of 25 lines"]
+  expect tab.texts(css(".spare"))
+    == ["2 lines left empty, to keep “7. Pick one of…” together", "22 lines to spare"]
+
+  tab.type("Handout text", filler(24) + "# Rivers\nThe Ganga")
+  expect tab.texts(css("#sheet-1 .spare"))
+    == ["1 line left empty, to keep “Rivers” with what follows"]
+}
+
+test "an empty handout has no sheets, and says what to do" {
+  tab = tab_with("")
+  expect tab.count(css(".sheet")) == 0
+  expect tab.is_visible("Type or paste a handout, and its braille will appear here.")
+}
