@@ -11,4 +11,5 @@
   --print-ink: #33409a;
   --pencil: #6f6550;
   --rule: #d8ccad;
+  --trim: light-dark(#ffe08a, #6b5310);
 }

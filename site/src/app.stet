@@ -1,6 +1,6 @@
 import extra/panes { Pane, Panes }
 import widgets/tooltips
-import ./desk
+import ./editor { Editor }
 import ./sheets { Sheets }
 
 const halves = [
@@ -17,18 +17,22 @@ view Page() {
     <main>
       <Panes panes={halves}>
         view pane(index) {
-          if index == 0 {
-            <textarea
-              aria-label="Handout text"
-              value={desk.text}
-              on.input={desk.write(value)}
-            ></textarea>
-          } else {
-            <Sheets/>
-          }
+          if index == 0 { <Writing/> } else { <Preview/> }
         }
       </Panes>
     </main>
     <tooltips.Tooltips/>
   </div>
+}
+
+view Writing() {
+  <section class="writing" aria-label="Handout">
+    <Editor/>
+  </section>
+}
+
+view Preview() {
+  <section class="preview" aria-label="Braille">
+    <div class="desk" tabindex="0" role="group" aria-label="Sheets"><Sheets/></div>
+  </section>
 }

@@ -1,0 +1,49 @@
+// An ordinary textarea, so that typing and undo are the browser's own. A clear copy of its text
+// lies behind it and wraps in the same way, and carries the marks.
+import ./desk
+import ./marking { MarkedLine, mark_up }
+
+pub view Editor() {
+  live lines = mark_up(desk.text, desk.laid_out, desk.flagged, desk.savings)
+
+  <div class="editor">
+    <p class="syntax" id="syntax">
+      <span><code>"#"</code>" heading"</span>
+      <span><code>"1."</code>" exercise"</span>
+      <span><code>"(a)"</code>" part"</span>
+      <span><code>"___"</code>" blank to fill in"</span>
+    </p>
+    <div class="scroller">
+      <div class="layers">
+        <div class="marks" aria-hidden="true">
+          for index, line in @lines key index { <TypedLine index={index} line={line}/> }
+        </div>
+        <textarea
+          id="handout-text"
+          aria-label="Handout text"
+          aria-describedby="syntax"
+          placeholder="# A title\n\nA few lines to read.\n\n1. A question about them"
+          value={desk.text}
+          on.input={desk.write(value)}
+        ></textarea>
+      </div>
+    </div>
+  </div>
+}
+
+view TypedLine(index: Int, line: MarkedLine) {
+  <div
+    id="typed-{index}"
+    class="typed"
+    class.heading={line.kind == :heading}
+    class.in-exercise={line.kind is some(:exercise(_))}
+    class.opens-exercise={line.kind == :exercise(0)}
+  >
+    for at, piece in line.pieces key at {
+      if piece.starts_sheet is some(number) {
+        <span class="sheet-start"><b>"Sheet {number}"</b></span>
+      }
+      <span class={piece.mark.name}>{piece.text}</span>
+    }
+  </div>
+}

@@ -1,0 +1,21 @@
+import test_tabs { css }
+import ./page_helpers { filler, tab_with }
+
+with test_tabs
+
+test "unsupported characters are marked in the text and on the sheet" {
+  tab = tab_with("Pay ₹5\n\n# 🙂 for जल")
+  expect tab.texts(css(".marks .flagged")) == ["₹", "🙂", "जल"]
+  expect tab.count(css(".sheet .tint-missing")) == 4
+}
+
+test "a bar shows which lines an exercise keeps together" {
+  tab = tab_with("Read.\n1. Pick.\nhot or cold\n\nWell done.")
+  expect tab.texts(css(".in-exercise")) == ["1. Pick.", "hot or cold"]
+}
+
+test "the text shows where a sheet begins, even inside a paragraph, and what to trim" {
+  tab = tab_with(filler(24) + "The crow flew over the fields to look for water.")
+  expect tab.texts(css(".sheet-start")) == ["Sheet 2"]
+  expect tab.texts(css(".sheet-start + .trim")) == ["for water"]
+}

@@ -1,0 +1,51 @@
+// Cuts the typed text into pieces, so that the editor can mark some of them.
+import ./flags { Flag }
+import ./layout { Layout }
+import ./outline { Extract, Kind, lines_of }
+import ./trims { Saving }
+
+pub type Mark = unmarked | flagged | trim
+
+// `starts_sheet` is the number of the sheet that begins here, for any but the first.
+pub data Piece { text: Text, mark: Mark = :unmarked, starts_sheet: Int? = none }
+
+// An empty line has no kind.
+pub data MarkedLine { pieces: List<Piece>, kind: Kind? = none }
+
+pub fn mark_up(text: Str, layout: Layout, flags: [Flag], savings: [Saving]) -> List<MarkedLine> {
+  // Each character is a piece at first, so that a column can index them.
+  var lines =
+    lines_of(text).map(chars => MarkedLine { pieces: chars.map(char => Piece { text: "{char}" }) })
+  for paragraph in layout.paragraphs { lines[paragraph.line].kind = paragraph.kind }
+  for saving in savings {
+    for trim in saving.trims { paint(edit lines, trim.cut, :trim) }
+  }
+
+  for flag in flags {
+    for place in flag.places { paint(edit lines, place, :flagged) }
+  }
+
+  for index in 1..layout.sheets.size {
+    row = layout.rows[layout.sheets[index].from]
+    lines[row.line].pieces[row.cells[0].column].starts_sheet = index + 1
+  }
+
+  lines.map(line => MarkedLine { pieces: merged(line.pieces), kind: line.kind })
+}
+
+fn paint(edit lines: List<MarkedLine>, extract: Extract, mark: Mark) {
+  for column in extract.from..extract.to { lines[extract.line].pieces[column].mark = mark }
+}
+
+fn merged(pieces: [Piece]) -> List<Piece> {
+  var runs = List<Piece>()
+  for piece in pieces {
+    if runs.last()?.mark == piece.mark and piece.starts_sheet is none {
+      runs[runs.size - 1].text.add(piece.text)
+    } else {
+      runs.push(piece)
+    }
+  }
+
+  runs
+}
