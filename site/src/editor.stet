@@ -1,5 +1,6 @@
 // An ordinary textarea, so that typing and undo are the browser's own. A clear copy of its text
 // lies behind it and wraps in the same way, and carries the marks.
+import ./cursor
 import ./desk
 import ./marking { MarkedLine, mark_up }
 
@@ -24,7 +25,13 @@ pub view Editor() {
           aria-describedby="syntax"
           placeholder="# A title\n\nA few lines to read.\n\n1. A question about them"
           value={desk.text}
-          on.input={desk.write(value)}
+          on.input={
+            desk.write(value)
+            cursor.read_caret()
+          }
+          on.keyup={cursor.read_caret()}
+          on.click={cursor.read_caret()}
+          on.blur={cursor.forget_caret()}
         ></textarea>
       </div>
     </div>

@@ -16,6 +16,9 @@ header { display: flex; justify-content: space-between; padding: 0.9rem var(--gu
 header > * { margin: 0; color: inherit; font: 600 0.72rem var(--font-sans); letter-spacing: 0.07em; text-transform: uppercase }
 
 .line { display: grid; grid-template-columns: var(--gutter) minmax(0, 1fr) var(--gutter); align-items: center }
+.line[id] { cursor: pointer; scroll-margin: 4rem }
+.line[id]:hover { background: #33409a0a }
+.line[id].current { background: #fff; box-shadow: inset 3px 0 0 var(--print-ink) }
 .line-number, .cell-count { font-size: 0.68rem; line-height: 1; text-align: center; font-variant-numeric: tabular-nums }
 .cell-count { align-self: stretch; align-content: center; margin-left: 3px; border-left: 1px dashed var(--rule) }
 .cell-count.full { color: var(--ink); font-weight: 700 }

@@ -1,11 +1,19 @@
 // The sheets, as they'll come out of the embosser.
 import ./braille_line { BrailleLine }
 import ./cells { Cell }
+import ./cursor
 import ./desk
 import ./drawing { cell_width, print_of, row_height }
-import ./layout { Layout }
+import ./layout { Layout, Row }
+import ./outline { Extract }
 
 pub view Sheets() {
+  task follow_caret {
+    restart on cursor.current_row
+
+    if cursor.current_row is some(row) { Window.scroll_into_view("row-{row}") }
+  }
+
   <div class="sheets" style.--cells={desk.laid_out.paper.width}>
     for index in 0..desk.laid_out.sheets.size {
       <Sheet layout={desk.laid_out} index={index}/>
@@ -28,7 +36,14 @@ view Sheet(layout: Layout, index: Int) {
       <span>"{used} of {paper.room()} lines"</span>
     </header>
     for at, row in layout.rows[span.from..span.to] key at {
-      <Line number={at + 1} cells={row.cells} width={paper.width}/>
+      <Line
+        number={at + 1}
+        cells={row.cells}
+        width={paper.width}
+        id="row-{span.from + at}"
+        class.current={cursor.current_row == span.from + at}
+        on.click={cursor.select(start_of(row))}
+      />
     }
     if spare > 0 {
       <div class="spare" style.aspect-ratio="{paper.width * cell_width} / {spare * row_height}">
@@ -53,6 +68,10 @@ view Line(number: Int, cells: [Cell], width: Int, ...div) {
       "{cells.size}"
     </span>
   </div>
+}
+
+fn start_of(row: Row) -> Extract {
+  Extract { line: row.line, from: row.cells[0].column, to: row.cells[0].column }
 }
 
 // Says why a sheet ends early. `next` is the first row that isn't on it.
