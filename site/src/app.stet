@@ -1,6 +1,8 @@
 import extra/panes { Pane, Panes }
+import widgets/toasts
 import widgets/tooltips
 import ./editor { Editor }
+import ./handouts_menu { HandoutsMenu }
 import ./sheets { Sheets }
 
 const halves = [
@@ -13,6 +15,7 @@ view Page() {
     <header class="top">
       <img src="/logo.svg" alt=""/>
       <h1>"Handouts " <span>"measured in braille"</span></h1>
+      <HandoutsMenu/>
     </header>
     <main>
       <Panes panes={halves}>
@@ -21,6 +24,7 @@ view Page() {
         }
       </Panes>
     </main>
+    <toasts.ToastList/>
     <tooltips.Tooltips/>
   </div>
 }

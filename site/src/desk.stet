@@ -1,13 +1,40 @@
-// The handout that's open, and all that's worked out from it.
+// The saved handouts, the one that's open, and all that's worked out from it.
+import page
+import storage
 import ./flags { find_flags }
 import ./layout { Layout }
 import ./paper { Paper }
 import ./sample { sample }
+import ./shelf { Handout, Shelf, title_of }
 import ./trims { find_savings }
 
-pub var text: Text = sample
+const first_shelf = Shelf { handouts: [Handout { id: "sample", text: sample }] }
+
+live saved = storage.slot("handouts", first_shelf, area: :unsent)
+pub live handouts = @saved.value.handouts
+pub var open_id: Text = latest_id()
+
+pub live text = @saved.value.text_of(@open_id)
+pub live title = title_of(@text)
 pub live laid_out = Layout(@text, Paper {})
 pub live flagged = find_flags(@text)
 pub live savings = find_savings(@laid_out)
 
-pub fn write(typed: Str) { @text = typed }
+fn latest_id() -> Text { @handouts.first()?.id else page.uuid() }
+
+pub fn open(id: Str) { @open_id = id }
+
+pub fn write(typed: Str) {
+  id = copy @open_id
+  @saved.change(it => it.write(id, typed))
+}
+
+pub fn start_handout(first_text: Str) {
+  @open_id = page.uuid()
+  write(first_text)
+}
+
+pub fn delete_handout() {
+  write("")
+  @open_id = latest_id()
+}

@@ -21,6 +21,7 @@ pub view Editor() {
         </div>
         <textarea
           id="handout-text"
+          key={desk.open_id}
           aria-label="Handout text"
           aria-describedby="syntax"
           placeholder="# A title\n\nA few lines to read.\n\n1. A question about them"
