@@ -4,6 +4,7 @@ import widgets/tooltips
 import ./editor { Editor }
 import ./handouts_menu { HandoutsMenu }
 import ./sheets { Sheets }
+import ./tally { Tally }
 
 const halves = [
   Pane { label: "Handout", size: 520, least: 320 },
@@ -37,6 +38,7 @@ view Writing() {
 
 view Preview() {
   <section class="preview" aria-label="Braille">
+    <Tally/>
     <div class="desk" tabindex="0" role="group" aria-label="Sheets"><Sheets/></div>
   </section>
 }

@@ -3,8 +3,8 @@ import page
 import storage
 import ./flags { find_flags }
 import ./layout { Layout }
-import ./paper { Paper }
 import ./sample { sample }
+import ./settings
 import ./shelf { Handout, Shelf, title_of }
 import ./trims { find_savings }
 
@@ -16,7 +16,7 @@ pub var open_id: Text = latest_id()
 
 pub live text = @saved.value.text_of(@open_id)
 pub live title = title_of(@text)
-pub live laid_out = Layout(@text, Paper {})
+pub live laid_out = Layout(@text, settings.paper)
 pub live flagged = find_flags(@text)
 pub live savings = find_savings(@laid_out)
 

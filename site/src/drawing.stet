@@ -45,3 +45,14 @@ pub fn print_positions(row: [Cell]) -> Text {
 
   positions.join(" ")
 }
+
+// A sheet in miniature: a stroke along each line's words, in units of cells and lines.
+pub fn silhouette_path(lines: [List<Cell>]) -> Text {
+  var path = ""
+  for index, line in lines {
+    indent = line.find_where(cell => cell.role != :space) else continue
+    path.add("M{indent} {index}H{line.size}")
+  }
+
+  path
+}

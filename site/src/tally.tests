@@ -1,0 +1,49 @@
+import test_tabs { BrowserTab, css }
+import ./page_helpers { filler, tab_with }
+
+with test_tabs
+
+fn figures(tab: BrowserTab) -> List<Text> { tab.texts(css(".sum h2, .sum strong")) }
+
+test "the paper is counted for the whole class" {
+  tab = tab_with(filler(25))
+  expect figures(tab) == ["1 sheet", "12 in all"]
+  tab.type("Handout text", filler(51))
+  tab.type("Copies", "7")
+  expect figures(tab) == ["3 sheets", "21 in all"]
+  tab.type("Handout text", "")
+  expect figures(tab) == ["0 sheets", "0 in all"]
+}
+
+test "a number of copies that makes no sense is ignored" {
+  tab = tab_with(filler(26))
+  tab.type("Copies", each("0", "", "-3", "many"))
+  expect figures(tab) == ["2 sheets", "24 in all"]
+  tab.focus("Handout text")
+  expect tab.value("Copies") == "12"
+}
+
+test "each miniature shows its own sheet" {
+  tab = tab_with(filler(25) + "1. Go\nnow")
+  expect tab.attribute(css(".tally nav button:last-child path"), "d") == "M0 0H7M2 1H5"
+}
+
+test "the chosen cells and lines reshape the sheets, and are remembered" {
+  tab = tab_with(filler(4) + "The crow flew over the fields")
+  tab.click("40 cells × 25 lines")
+  tab.type("Cells in a line", "20")
+  tab.type("Lines on a sheet", "5")
+  tab.reload()
+  expect tab.is_visible("20 cells × 5 lines")
+  expect tab.texts(css("#sheet-2 .print")) == ["over the fields"]
+}
+
+test "numbering takes a line from each sheet, whatever its size" {
+  tab = tab_with(filler(27))
+  tab.click("40 cells × 25 lines")
+  tab.click("Number each sheet on its last line")
+  tab.click("A4")
+  expect tab.is_visible("30 cells × 27 lines")
+  expect tab.texts(css("#sheet-2 .print")) == ["line", "2"]
+  expect tab.texts(css("#sheet-2 .line-number")) == ["1", "27"]
+}
