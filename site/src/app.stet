@@ -1,6 +1,7 @@
 import extra/panes { Pane, Panes }
 import widgets/toasts
 import widgets/tooltips
+import ./advice { Advice }
 import ./editor { Editor }
 import ./handouts_menu { HandoutsMenu }
 import ./sheets { Sheets }
@@ -33,6 +34,7 @@ view Page() {
 view Writing() {
   <section class="writing" aria-label="Handout">
     <Editor/>
+    <Advice/>
   </section>
 }
 

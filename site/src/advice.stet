@@ -1,0 +1,133 @@
+// What needs the teacher's attention: characters that have no braille, and trims that save paper.
+import icons { Icon }
+import widgets/toasts
+import ./cells { text_of }
+import ./cursor
+import ./desk
+import ./flags { Flag }
+import ./outline { Extract }
+import ./settings
+import ./trims { Saving, Trim }
+
+pub view Advice() {
+  <div class="advice">
+    <Flags/>
+    if desk.savings.first() is some(easiest) {
+      <Savings easiest={easiest}/>
+    } else if desk.laid_out.sheets.last() is some(last) {
+      <LastSheet used={last.to - last.from}/>
+    }
+  </div>
+}
+
+view Flags() {
+  var mended = ""
+
+  action mend(flag: Flag) {
+    restart if running
+
+    before = copy desk.text
+    @mended = flag.mend(before)
+    desk.write(@mended)
+    if await toasts.show_with_button("Took out {flag.name()}", "Undo") { desk.write(before) }
+  }
+
+  // Once the text has changed again, going back would lose that work.
+  task withdraw_undo {
+    run while desk.text != @mended
+
+    mend.stop()
+  }
+
+  count = desk.flagged.sum(flag => flag.places.size)
+
+  if count > 0 {
+    <section class="flags">
+      <h2>
+        <Icon name={icons.triangle_alert}/>"No braille sign in {count.with_noun("place", "places")}"
+      </h2>
+      <ul tabindex="-1">
+        for flag in desk.flagged { <FlagItem flag={flag} on.mend={mend(flag)}/> }
+      </ul>
+    </section>
+  }
+}
+
+view FlagItem(flag: Flag, on.mend) {
+  <li>
+    <p>
+      <mark>{flag.name()}</mark>
+      if flag.places.size > 1 { " {flag.places.size} times" }
+    </p>
+    if flag.replacement() is some(plain) {
+      <button class="small" on.click={on.mend()}>
+        if plain.is_blank() { "Remove" } else { "Use “{plain.trim()}”" }
+      </button>
+    } else {
+      <small>"Write it in English words"</small>
+    }
+    <button class="small" aria-label="Show {flag.name()}" on.click={cursor.select(flag.places[0])}>
+      "Show"
+    </button>
+  </li>
+}
+
+view Savings(easiest: Saving) {
+  now = desk.laid_out.sheets.size
+  after = desk.savings.map(saving => saving.sheets).max() else now
+  saved = (now - after) * settings.copies
+
+  <section class="savings">
+    <h2>
+      <Icon name={icons.scissors}/>
+      if easiest.trims.size == 1 { "One small trim" } else { "{easiest.trims.size} small trims" }
+      " would fit this on {after.with_noun("sheet", "sheets")}"
+    </h2>
+    <p>
+      if easiest.trims.size > 1 {
+        "Shorten all of these"
+      } else if desk.savings.size > 1 {
+        "Shorten any one of these"
+      } else {
+        "Shorten this"
+      }
+      " to save {saved.with_noun("sheet", "sheets")} in all. The marked words show by how much."
+    </p>
+    <ul>
+      for trim in desk.savings.flat_map(saving => saving.trims) key trim.cut.line {
+        <TrimItem trim={trim}/>
+      }
+    </ul>
+  </section>
+}
+
+view TrimItem(trim: Trim) {
+  (kept, cut) = quote(trim.cut) else return
+
+  <li>
+    <p>"…{kept} "<mark>{cut}</mark></p>
+    <small>"{trim.words.with_noun("word", "words")}, {trim.cells} cells"</small>
+    <button class="small" aria-label="Show {cut}" on.click={cursor.select(trim.cut)}>"Show"</button>
+  </li>
+}
+
+// The few words before a cut, and then those in it.
+fn quote(cut: Extract) -> (Text, Text)? {
+  chars = (try desk.laid_out.paragraphs.first_where(paragraph => paragraph.line == cut.line)).chars
+  (before, within) = (text_of(chars[..cut.from]), text_of(chars[cut.from..cut.to]))
+  (before.words().list().last_items(3).join(" "), within.trim())
+}
+
+view LastSheet(used: Int) {
+  spare = desk.laid_out.paper.room() - used
+
+  <p class="verdict">
+    if desk.laid_out.sheets.size == 1 {
+      <Icon name={icons.circle_check}/>
+      "It fits on one sheet, with {spare.with_noun("line", "lines")} to spare."
+    } else {
+      <Icon name={icons.layers}/>
+      "The last sheet has {used.with_noun("line", "lines")}. No small trim was found that saves a sheet."
+    }
+  </p>
+}

@@ -1,0 +1,64 @@
+import test_tabs { css }
+import ./page_helpers { filler, tab_with }
+
+with test_tabs
+
+// Each of these runs onto a second line, the first by two words and the second by one.
+const field = "The crow flew over the field to look for water.\n"
+const stones = "She dropped the stones in, one after another.\n"
+
+test "trims are listed easiest first, with what they would save" {
+  tab = tab_with(filler(22) + field + stones)
+  expect tab.texts(css(".savings h2")) == ["One small trim would fit this on 1 sheet"]
+  expect tab.has_text(css(".savings > p"), "Shorten any one of these to save 12 sheets in all.")
+  expect tab.texts(css(".savings li p")) == ["…in, one after another", "…field to look for water"]
+  expect tab.texts(css(".savings small")) == ["1 word, 8 cells", "2 words, 10 cells"]
+}
+
+test "Show selects a trim's words, and deleting them saves the sheet" {
+  tab = tab_with("“Crow”\n" + filler(23) + field)
+  tab.click("Show for water")
+  tab.press("backspace")
+  expect tab.texts(css(".sheet .print")).last() == "The crow flew over the field to look."
+  expect tab.texts(css(".verdict")) == ["It fits on one sheet, with 0 lines to spare."]
+  expect tab.count(css(".savings")) == 0
+}
+
+test "trims that only work together say so" {
+  tab = tab_with(filler(48) + field + stones)
+  tab.type("Copies", "5")
+  expect tab.texts(css(".savings h2")) == ["2 small trims would fit this on 2 sheets"]
+  expect tab.has_text(css(".savings > p"), "Shorten all of these to save 5 sheets in all.")
+  expect tab.texts(css(".savings mark")) == ["for water", "another"]
+}
+
+test "no trim is offered when none would help" {
+  tab = tab_with(filler(27) + field)
+  expect tab.texts(css(".verdict"))
+    == ["The last sheet has 4 lines. No small trim was found that saves a sheet."]
+}
+
+test "unsupported characters are listed, and can be selected to retype" {
+  tab = tab_with("₹5 for 🙂 and ₹6 for जल")
+  expect tab.texts(css(".flags h2")) == ["No braille sign in 4 places"]
+  expect tab.texts(css(".flags li p")) == ["₹ 2 times", "🙂", "जल"]
+  tab.click("Show जल")
+  tab.press("x")
+  expect tab.value("Handout text") == "₹5 for 🙂 and ₹6 for x"
+}
+
+test "a replacement is made everywhere, and can be undone" {
+  tab = tab_with("₹5 and ₹6")
+  tab.click("Use “Rs”")
+  expect tab.value("Handout text") == "Rs 5 and Rs 6" and tab.count(css(".flags")) == 0
+  tab.click("Undo")
+  expect tab.value("Handout text") == "₹5 and ₹6"
+}
+
+test "Undo is withdrawn once it would lose newer typing" {
+  tab = tab_with("₹5")
+  tab.click("Use “Rs”")
+  expect tab.is_visible("Undo")
+  tab.type("Handout text", "Rs 5 each")
+  expect not tab.is_visible("Undo")
+}
