@@ -15,3 +15,4 @@ path { stroke-linecap: round; pointer-events: none }
 .tint-continued { color: #5b5648 }
 .tint-missing { color: #e0200f }
 .tint-missing rect { opacity: 0.35 }
+.tint-missing text { font-size: 14px; fill: #7d1206; transform: translateY(2px) }

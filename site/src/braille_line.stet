@@ -36,7 +36,9 @@ pub view BrailleLine(cells: [Cell], width: Int) {
         data-tip={tint.meaning}
       >
         <rect x="0.5" y="3" width="19" height="44" rx="4"/>
-        <text x="10" y="15">{tint.badge}</text>
+        <text x="10" y="15">
+          if cell.print is some(char) { "{char}" } else { {tint.badge} }
+        </text>
       </g>
     }
     <text class="print" x={print_positions(cells)} y="16">{print_of(cells)}</text>

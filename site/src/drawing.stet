@@ -34,13 +34,18 @@ fn dot_at(index: Int, dot: Int) -> Text {
   "M{x} {y}h0"
 }
 
-pub fn print_of(row: [Cell]) -> Text { text_of(row.filter_map(cell => cell.print)) }
+// An unsupported character is drawn by itself, since it might join or reorder its neighbours.
+fn plain_print(cell: Cell) -> Char? {
+  if cell.role == :unsupported { none } else { cell.print }
+}
+
+pub fn print_of(row: [Cell]) -> Text { text_of(row.filter_map(plain_print)) }
 
 // Where each character of `print_of` goes, which is over the middle of its cell.
 pub fn print_positions(row: [Cell]) -> Text {
   var positions = List<Text>()
   for index, cell in row {
-    if cell.print is not none { positions.push("{index * cell_width + cell_width / 2}") }
+    if plain_print(cell) is not none { positions.push("{index * cell_width + cell_width / 2}") }
   }
 
   positions.join(" ")

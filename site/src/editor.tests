@@ -6,7 +6,7 @@ with test_tabs
 test "unsupported characters are marked in the text and on the sheet" {
   tab = tab_with("Pay ₹5\n\n# 🙂 for जल")
   expect tab.texts(css(".marks .flagged")) == ["₹", "🙂", "जल"]
-  expect tab.count(css(".sheet .tint-missing")) == 4
+  expect tab.texts(css(".sheet .tint-missing")) == ["₹", "🙂", "ज", "ल"]
 }
 
 test "a bar shows which lines an exercise keeps together" {

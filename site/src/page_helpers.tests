@@ -5,6 +5,7 @@ pub fn filler(rows: Int) -> Text { "line\n".repeat(rows) }
 
 pub fn tab_with(text: Str) -> BrowserTab {
   tab = open_tab("/")
-  tab.type("Handout text", text)
+  tab.type("Handout text", "")
+  tab.paste("Handout text", text)
   tab
 }
