@@ -1,7 +1,10 @@
+import icons { Icon }
 import extra/panes { Pane, Panes }
 import widgets/toasts
 import widgets/tooltips
 import ./advice { Advice }
+import ./copy_dialog { CopyDialog }
+import ./desk
 import ./editor { Editor }
 import ./handouts_menu { HandoutsMenu }
 import ./sheets { Sheets }
@@ -13,11 +16,20 @@ const halves = [
 ]
 
 view Page() {
+  var is_copying = false
+
   <div class="app">
     <header class="top">
       <img src="/logo.svg" alt=""/>
       <h1>"Handouts " <span>"measured in braille"</span></h1>
       <HandoutsMenu/>
+      <button
+        class="primary"
+        disabled={desk.laid_out.sheets.is_empty()}
+        on.click={@is_copying = true}
+      >
+        <Icon name={icons.clipboard}/>"Get braille"
+      </button>
     </header>
     <main>
       <Panes panes={halves}>
@@ -26,6 +38,7 @@ view Page() {
         }
       </Panes>
     </main>
+    if @is_copying { <CopyDialog on.close={@is_copying = false}/> }
     <toasts.ToastList/>
     <tooltips.Tooltips/>
   </div>

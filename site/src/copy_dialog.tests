@@ -1,0 +1,36 @@
+import test_tabs { css, role }
+import ./page_helpers { filler, tab_with }
+
+with test_tabs
+
+test "the braille that's shown is what's copied" {
+  tab = tab_with("Class 4b")
+  tab.click("Get braille")
+  expect tab.has_text(css("dialog pre"), "⠠⠉⠇⠁⠎⠎\u{2800}⠼⠙⠰⠃")
+  expect tab.count(css("dialog .alert")) == 0
+  tab.click("Copy")
+  expect tab.copied() == "\u{2800}\u{2800}⠠⠉⠇⠁⠎⠎\u{2800}⠼⠙⠰⠃\n"
+  expect tab.is_visible("Copied as Unicode braille")
+  tab.click(role(:tab, "ASCII braille"))
+  tab.click("Copy")
+  expect tab.copied() == "  ,CLASS #D;B\r\n"
+}
+
+test "the embosser's file has every sheet, and is named after the handout" {
+  tab = tab_with(filler(25) + "end")
+  tab.click("Get braille")
+  tab.click(role(:tab, "ASCII braille"))
+  expect tab.texts(css("dialog pre"))[1] == "END"
+  tab.click("Download .brf")
+  [file] = tab.downloads() else panic("one file is downloaded")
+  expect file.name == "line.brf"
+  expect file.body.utf8() == "  LINE\r\n".repeat(25) + "\u{c}  END\r\n"
+}
+
+test "unsupported characters can't be copied unnoticed" {
+  tab = tab_with("₹5 or ₹6")
+  tab.click("Get braille")
+  expect tab.has_text(css("dialog .alert"), "no braille sign in 2 places")
+}
+
+test "an empty handout has nothing to copy" { expect tab_with(" ").is_disabled("Get braille") }
