@@ -27,6 +27,7 @@ test "Show selects a trim's words, and deleting them saves the sheet" {
 test "trims that only work together say so" {
   tab = tab_with(filler(48) + field + stones)
   tab.type("Copies", "5")
+  tab.press("enter")
   expect tab.texts(css(".savings h2")) == ["2 small trims would fit this on 2 sheets"]
   expect tab.has_text(css(".savings > p"), "Shorten all of these to save 5 sheets in all.")
   expect tab.texts(css(".savings mark")) == ["for water", "another"]

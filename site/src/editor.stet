@@ -31,7 +31,7 @@ pub view Editor() {
             cursor.read_caret()
           }
           on.keyup={cursor.read_caret()}
-          on.click={cursor.read_caret()}
+          on.pointerup={cursor.read_caret()}
           on.blur={cursor.forget_caret()}
         ></textarea>
       </div>

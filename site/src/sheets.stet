@@ -57,7 +57,7 @@ view Sheet(layout: Layout, index: Int) {
 }
 
 view Line(number: Int, cells: [Cell], width: Int, ...div) {
-  <div class="line" ...>
+  <div class="line" role="presentation" ...>
     <span class="line-number" aria-hidden="true">"{number}"</span>
     <BrailleLine cells={cells} width={width}/>
     <span

@@ -16,7 +16,7 @@ pub view Tally() {
         aria-label="Copies"
         inputmode="numeric"
         value={settings.copies}
-        on.input={settings.set_copies(value)}
+        on.change={settings.set_copies(value)}
       />
       <span>
         if settings.copies == 1 { "copy =" } else { "copies =" }

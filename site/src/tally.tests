@@ -10,6 +10,7 @@ test "the paper is counted for the whole class" {
   expect figures(tab) == ["1 sheet", "12 in all"]
   tab.type("Handout text", filler(51))
   tab.type("Copies", "7")
+  tab.press("enter")
   expect figures(tab) == ["3 sheets", "21 in all"]
   tab.type("Handout text", "")
   expect figures(tab) == ["0 sheets", "0 in all"]
@@ -18,8 +19,8 @@ test "the paper is counted for the whole class" {
 test "a number of copies that makes no sense is ignored" {
   tab = tab_with(filler(26))
   tab.type("Copies", each("0", "", "-3", "many"))
-  expect figures(tab) == ["2 sheets", "24 in all"]
   tab.focus("Handout text")
+  expect figures(tab) == ["2 sheets", "24 in all"]
   expect tab.value("Copies") == "12"
 }
 
