@@ -7,3 +7,12 @@ test "a first visit shows a sample that runs onto a second sheet" {
   expect tab.texts(css(".sheet h3")) == ["Sheet 1 of 2", "Sheet 2 of 2"]
   expect tab.texts(css(".sheet .print"))[0] == "The Thirsty Crow"
 }
+
+test "the key draws the signs that it describes" {
+  tab = open_tab("/")
+  tab.click("Reading the dots")
+  tints = List.filled_by(7, at => tab.count(css("dialog dt:nth-of-type({at + 1}) .tint")))
+  expect tints == [1, 2, 5, 1, 2, 0, 1]
+  tab.click("Close")
+  expect tab.count(css("dialog dt")) == 0
+}

@@ -1,0 +1,46 @@
+// A key to the dots, for a teacher who doesn't read braille.
+import widgets/dialog
+import ./braille { translate }
+import ./braille_line { BrailleLine }
+
+const lessons = [
+  ("Asha", "A capital sign comes before a capital letter."),
+  ("TRUE", "Two announce a whole word in capitals."),
+  ("I AM OK", "Three announce three words or more, and two cells end them."),
+  ("32", "Digits borrow the cells of a to j, after a number sign."),
+  ("3b", "So a letter sign keeps this from reading as 32."),
+  ("a ______", "A blank takes two cells, however long you type it."),
+  ("₹", "A full cell stands in for a character that has no sign here."),
+]
+
+pub view KeyDialog(on.close) {
+  <dialog.Sheet side={:right} class="key" aria-labelledby="key-title" on.close={on.close()}>
+    <header>
+      <h2 id="key-title">"Reading the dots"</h2>
+      <button class="ghost" on.click={on.close()}>"Close"</button>
+    </header>
+    <p>
+      "This is uncontracted Unified English Braille. The tinted cells have no letter in print, but they take up room on the line."
+    </p>
+    <dl>
+      for (example, meaning) in lessons key example {
+        <dt><Example print={example}/></dt>
+        <dd>{meaning}</dd>
+      }
+    </dl>
+    <h3>"The alphabet and the digits"</h3>
+    <div class="alphabet">
+      <Example print="abcdefghijklm"/>
+      <Example print="nopqrstuvwxyz"/>
+      <Example print="1234567890"/>
+    </div>
+  </dialog.Sheet>
+}
+
+view Example(print: Str) {
+  cells = translate(print.chars.list())
+
+  <div class="example" style.--cells={cells.size}>
+    <BrailleLine cells={cells} width={cells.size}/>
+  </div>
+}
