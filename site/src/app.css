@@ -5,6 +5,12 @@
 h1 { margin: 0 auto 0 0.25rem; font-size: 1.3rem; white-space: nowrap }
 h1 span { color: var(--muted-foreground); font-style: italic; font-weight: 400 }
 
-.writing { display: grid; grid-template: minmax(0, 1fr) auto / minmax(0, 1fr); height: 100% }
-.preview { display: flex; flex-direction: column; height: 100% }
-.desk { flex: 1; min-height: 0; overflow: auto; background: var(--desk); outline-offset: -2px }
+@media (max-width: 820px) {
+  .top { gap: 0.15rem; padding-inline: 0.6rem }
+  h1 { font-size: 1.1rem; line-height: 1.1 }
+  h1 span { display: block; font-size: 0.75rem }
+}
+
+@media (max-width: 380px) {
+  .top img { display: none }
+}

@@ -2,7 +2,7 @@
 text { text-anchor: middle }
 path { stroke-linecap: round; pointer-events: none }
 
-.print { font: 17px var(--font-print); fill: var(--print-ink); white-space: pre; pointer-events: none }
+.print { font: 19px var(--font-print); fill: var(--print-ink); white-space: pre; pointer-events: none }
 .dots { stroke: var(--ink); stroke-width: 5.6 }
 .guide { stroke: var(--ink); stroke-width: 1.6; opacity: 0.22 }
 

@@ -4,9 +4,19 @@ import ./desk
 import ./outline { Extract }
 import ./places { Place, place_after, row_at, text_before }
 
+pub table Half | title: Str {
+  text         | "Text"
+  braille      | "Braille"
+}
+
+// The half that a narrow window shows.
+pub var half = Half.text
+
 // This is none while the editor doesn't have the focus.
 var caret: Place? = none
 pub live current_row = if @caret is some(place) { row_at(desk.laid_out.rows, place) } else { none }
+
+pub fn show(chosen: Half) { @half = chosen }
 
 fn field() -> HTMLTextAreaElement? {
   (try document.get_element_by_id("handout-text")).as<HTMLTextAreaElement>()
@@ -24,6 +34,9 @@ pub action select(extract: Extract) {
 
   from = text_before(desk.text, Place { line: extract.line, column: extract.from })
   to = text_before(desk.text, Place { line: extract.line, column: extract.to })
+  @half = :text
+  await next_draw()
+
   editor = field() else return
   editor.set_selection_range(from.utf16_size(), to.utf16_size())
   editor.focus(prevent_scroll: true)

@@ -1,0 +1,12 @@
+main { display: flex; flex-direction: column }
+
+.writing { display: grid; grid-template: minmax(0, 1fr) auto / minmax(0, 1fr); height: 100% }
+.preview { display: flex; flex-direction: column; height: 100% }
+.desk { flex: 1; min-height: 0; overflow: auto; background: var(--desk); outline-offset: -2px }
+
+.switcher { flex: none; padding-inline: 1rem }
+.showing-text, .showing-braille { flex: 1; min-height: 0; margin: 0; padding: 0 }
+
+@media screen {
+  .showing-text .preview, .showing-braille .writing { display: none }
+}

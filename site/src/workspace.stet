@@ -1,0 +1,70 @@
+// The text and its braille: side by side if there's room, and otherwise a tab for each.
+import extra/panes { Pane, Panes }
+import widgets/tabs
+import ./advice { Advice }
+import ./cursor { Half }
+import ./editor { Editor }
+import ./sheets { Sheets }
+import ./tally { Tally }
+
+const narrow_window = "(max-width: 900px)"
+
+const halves = [
+  Pane { label: "Text", size: 500, least: 320 },
+  Pane { label: "Braille", least: 400 },
+]
+
+pub view Workspace() {
+  var is_narrow = Window.matches_media(narrow_window)
+
+  task follow_window {
+    loop {
+      await Window.wait_for(["resize"])
+      @is_narrow = Window.matches_media(narrow_window)
+    }
+  }
+
+  <main>
+    if @is_narrow {
+      <OneAtATime/>
+    } else {
+      <Panes panes={halves}>
+        view pane(index) {
+          if index == 0 { <Writing/> } else { <Preview/> }
+        }
+      </Panes>
+    }
+  </main>
+}
+
+// Both halves stay drawn, so that the editor keeps its undo history.
+view OneAtATime() {
+  <tabs.Tabs
+    id="halves"
+    class="switcher"
+    aria-label="View"
+    items={Half.all}
+    selected={cursor.half}
+    on.select={cursor.show(value)}
+  >
+    view label(half) { {half.title} }
+  </tabs.Tabs>
+  <tabs.Panel id="halves" class="showing-{cursor.half.name}">
+    <Writing/>
+    <Preview/>
+  </tabs.Panel>
+}
+
+view Writing() {
+  <section class="writing" aria-label="Text">
+    <Editor/>
+    <Advice/>
+  </section>
+}
+
+view Preview() {
+  <section class="preview" aria-label="Braille">
+    <Tally/>
+    <div class="desk" tabindex="0" role="group" aria-label="Sheets"><Sheets/></div>
+  </section>
+}

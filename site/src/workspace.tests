@@ -1,0 +1,15 @@
+import test_tabs { css, open_tab, role }
+
+with test_tabs
+
+test "a phone shows one half at a time, and a line of braille leads back to its text" {
+  set_time_limit(120s)
+  tab = open_tab("/")
+  tab.resize(360, 740)
+  expect tab.is_visible("Handout text") and not tab.is_visible("Sheet 1 of 2")
+  tab.click(role(:tab, "Braille"))
+  expect tab.is_visible("Sheet 1 of 2") and not tab.is_visible("Handout text")
+  expect not tab.overflows_horizontally(css("html"))
+  tab.click(css("#row-1"))
+  expect tab.is_focused("Handout text")
+}
