@@ -14,3 +14,8 @@ h1 span { color: var(--muted-foreground); font-style: italic; font-weight: 400 }
 @media (max-width: 380px) {
   .top img { display: none }
 }
+
+@media print {
+  .app { display: block; height: auto }
+  .top { display: none }
+}

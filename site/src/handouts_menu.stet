@@ -35,6 +35,9 @@ pub view HandoutsMenu() {
     <menus.MenuItem disabled={desk.text.is_empty()} on.click={start(desk.text)}>
       <Icon name={icons.files}/>"Duplicate this one"
     </menus.MenuItem>
+    <menus.MenuItem disabled={desk.text.is_empty()} on.click={Window.print()}>
+      <Icon name={icons.printer}/>"Print a teacher’s copy"
+    </menus.MenuItem>
     <menus.MenuItem disabled={desk.text.is_empty()} on.click={delete_handout()}>
       <Icon name={icons.trash}/>"Delete this one"
     </menus.MenuItem>

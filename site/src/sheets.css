@@ -31,3 +31,11 @@ header > * { margin: 0; color: inherit; font: 600 0.72rem var(--font-sans); lett
   background: repeating-linear-gradient(135deg, #0000 0 9px, #e9dfc6 9px 10px);
 }
 .spare p { margin: 0.4rem; padding: 0.2rem 0.8rem; border-radius: 1rem; background: var(--paper); font-size: 0.85rem; text-align: center }
+
+/* Each sheet is scaled to fit on one page. */
+@media print {
+  .sheets { display: block; padding: 0 }
+  .sheet { width: min(100%, 225mm * var(--shape) + 2 * var(--gutter)); margin: auto; background: none; box-shadow: none }
+  .sheet + .sheet { break-before: page }
+  .spare { visibility: hidden }
+}

@@ -14,7 +14,10 @@ pub view Sheets() {
     if cursor.current_row is some(row) { Window.scroll_into_view("row-{row}") }
   }
 
-  <div class="sheets" style.--cells={desk.laid_out.paper.width}>
+  paper = desk.laid_out.paper
+  shape = F64(paper.width * cell_width) / F64(paper.height * row_height)
+
+  <div class="sheets" style.--cells={paper.width} style.--shape={shape}>
     for index in 0..desk.laid_out.sheets.size {
       <Sheet layout={desk.laid_out} index={index}/>
     }

@@ -10,3 +10,10 @@ main { display: flex; flex-direction: column }
 @media screen {
   .showing-text .preview, .showing-braille .writing { display: none }
 }
+
+/* A printout is the teacher's own copy, so it has just the sheets. */
+@media print {
+  main, main :global(:has(.preview)), .preview, .desk { display: contents !important }
+  main :global(:is([role="separator"], :has(> .writing):not(:has(.preview)))) { display: none }
+  .writing, .switcher, .preview > :global(:not(.desk)) { display: none }
+}
