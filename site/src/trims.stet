@@ -1,5 +1,6 @@
 // Looks for small trims that would save a sheet. Since exercises move whole, saving a line doesn't
 // always save paper, so each idea is tried by breaking the handout into sheets again.
+import ./braille { translate }
 import ./layout { Layout, Row, margins_of, rows_of }
 import ./outline { Extract, Kind, Paragraph }
 import ./paging { paginate }
@@ -63,20 +64,19 @@ fn saving_from(layout: Layout, trims: [Trim]) -> Saving? {
 
 // The least that would save one row, and then two, as far as those are small.
 fn small_trims(paragraph: Paragraph, margins: Margins, width: Width) -> List<Trim> {
-  whole = rows_of(paragraph, margins, width)
-  if whole.size < 2 { return [] }
-  to = ending_start(paragraph.chars)
+  height = rows_of(paragraph, margins, width).size
+  if height < 2 { return [] }
+  (size, to) = (cell_count(paragraph), ending_start(paragraph.chars))
   var trims = List<Trim>()
-  for earlier_words, from in word_ends(paragraph.chars[..to]).reversed() {
-    chars = paragraph.chars[..from] + paragraph.chars[to..]
-    shorter = rows_of(Paragraph { ..paragraph, chars }, margins, width)
-    (cells, rows) = (cell_count(whole) - cell_count(shorter), whole.size - shorter.size)
-    if cells * 3 > cell_count(whole) or rows > most_rows_in_a_trim { break }
-    if rows > (trims.last()?.rows else 0) {
-      cut = Extract { line: paragraph.line, from, to }
-      trims.push(Trim { cut, words: earlier_words + 1, cells, rows })
-    }
+  for later_words, from in word_ends(paragraph.chars[..to]).reversed() {
+    shorter = Paragraph { ..paragraph, chars: paragraph.chars[..from] + paragraph.chars[to..] }
+    rows = height - rows_of(shorter, margins, width).size
+    if rows <= (trims.last()?.rows else 0) { continue }
 
+    cells = size - cell_count(shorter)
+    if cells * 3 > size or rows > most_rows_in_a_trim { break }
+    cut = Extract { line: paragraph.line, from, to }
+    trims.push(Trim { cut, words: later_words + 1, cells, rows })
     if rows == most_rows_in_a_trim { break }
   }
 
@@ -101,8 +101,6 @@ fn word_ends(chars: [Char]) -> List<Int> {
 }
 
 // The cells of a paragraph's words, and of the spaces between them.
-fn cell_count(rows: [Row]) -> Int {
-  written =
-    rows.sum(row => row.cells.size - (row.cells.find_where(cell => cell.role != :space) else 0))
-  written + rows.size - 1
+fn cell_count(paragraph: Paragraph) -> Int {
+  translate(paragraph.chars, start: paragraph.start).size
 }

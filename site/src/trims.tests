@@ -72,3 +72,8 @@ test "making a saving's cuts really leaves the sheets that it says" (picks: List
     expect after.sheets.size == saving.sheets and saving.sheets < before.sheets.size
   }
 }
+
+test "a divided word's continuation sign isn't counted as something to cut" {
+  found = savings(["a crow sat on the " + "crow sat on the wall ".repeat(3) + "x".repeat(22)])
+  expect found.map(saving => saving.trims[0].cells) == [23]
+}
