@@ -29,7 +29,7 @@ view Flags() {
     before = copy desk.text
     @mended = flag.mend(before)
     desk.write(@mended)
-    if await toasts.show_with_button("Took out {flag.name()}", "Undo") { desk.write(before) }
+    if await toasts.show_with_button("Replaced {flag.name()}", "Undo") { desk.write(before) }
   }
 
   // Once the text has changed again, going back would lose that work.

@@ -16,3 +16,18 @@ test "the key draws the signs that it describes" {
   tab.click("Close")
   expect tab.count(css("dialog dt")) == 0
 }
+
+test "random use doesn't break the page" {
+  set_time_limit(120s)
+  open_tab("/").run_random_steps(120)
+}
+
+test "saved settings that make no sense give way to the usual ones" {
+  tab = open_tab("/")
+  tab.store(:local, "settings", `{"paper": {"width": 32}}`)
+  tab.reload()
+  expect tab.is_visible("32 cells × 25 lines")
+  tab.store(:local, "settings", `{"paper": {"width": 0}}`)
+  tab.reload()
+  expect tab.is_visible("40 cells × 25 lines")
+}

@@ -1,0 +1,15 @@
+import ./flags { find_flags }
+import ./paper { Paper }
+import ./trims { find_savings }
+
+const openings: List<Text> = ["", " ", "\n", "\n# ", "\n1. ", "\n(a) ", "\nA crow sat on the pot"]
+
+// If they differed at all, the marks would drift away from the words in front of them.
+test "the pieces join up to exactly what was typed" (parts: List<(u8, Text)>) {
+  text = parts.first_items(12)
+    .map(((pick, part)) => openings[Int(pick) % openings.size] + part.first_bytes(60))
+    .join("")
+  laid_out = Layout(text, Paper { width: 20, height: 5 })
+  lines = mark_up(text, laid_out, find_flags(text), find_savings(laid_out))
+  expect lines.map(line => line.pieces.map(piece => piece.text).join("")).join("\n") == text
+}
