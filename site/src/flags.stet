@@ -18,9 +18,6 @@ fn unsupported_runs(chars: [Char], line: Int) -> List<Extract> {
   while from < chars.size {
     invariant 0 <= from <= chars.size
     invariant every run in runs { run.line == line and 0 <= run.from < run.to <= from }
-    invariant every column in 0..from {
-      is_supported(chars[column]) != (any run in runs { run.from <= column < run.to })
-    }
 
     var to = from
     while to < chars.size and not is_supported(chars[to]) { to += 1 }

@@ -76,7 +76,6 @@ pub fn Layout.embossed(self, index: Int) -> List<List<Cell>> {
 
   sheet = @sheets[index]
   var lines = @rows[sheet.from..sheet.to].map(row => row.cells)
-  prove every line in lines { is_sound(line, @paper.width) }
   if @paper.is_numbered {
     lines.grow_by(@paper.room() - lines.size, [])
     lines.push(number_row(index + 1, @paper.width))

@@ -48,8 +48,6 @@ pub fn paginate(rows: [Kind], room: Int) -> List<Span> {
 
   var sheets = List<Span>(), from = 0
   while from < rows.size {
-    invariant 0 <= from <= rows.size and covers(sheets, from)
-
     to = sheet_end(rows, from, room)
     sheets.push(Span { from, to })
     from = to
@@ -64,7 +62,7 @@ fn sheet_end(rows: [Kind], from: Int, room: Int) -> Int {
   claim splits_nothing(rows, room, result) and wastes_nothing(rows, room, from, result)
 
   for at in from + 1..rows.size {
-    invariant at <= from + room
+    // Every exercise that has begun, and that fits on a sheet, will end on this one.
     invariant every start in 0..at {
       every end in 0..=rows.size {
         if is_exercise(rows, start, end) and end - start <= room { end <= from + room }

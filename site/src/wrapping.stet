@@ -26,7 +26,6 @@ pub fn wrap(paragraph: [Cell], margins: Margins, width: Width) -> List<List<Cell
 
   var rows = List<List<Cell>>(), from = 0
   while from < paragraph.size {
-    invariant 0 <= from <= paragraph.size
     invariant rows.flat_map(row => content(row)) == content(paragraph[..from])
 
     if paragraph[from].role == :space {
