@@ -34,3 +34,11 @@ test "unsupported characters can't be copied unnoticed" {
 }
 
 test "an empty handout has nothing to copy" { expect tab_with(" ").is_disabled("Get braille") }
+
+test "Unicode braille downloads as a text file" {
+  tab = tab_with("1. a")
+  tab.click("Get braille")
+  tab.click("Download .txt")
+  [file] = tab.downloads() else panic("one file is downloaded")
+  expect file.name == "1. a.txt" and file.body.utf8() == "⠼⠁⠲\u{2800}⠁\n"
+}

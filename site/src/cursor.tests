@@ -1,5 +1,5 @@
 import test_tabs { css }
-import ./page_helpers { tab_with }
+import ./page_helpers { filler, tab_with }
 
 with test_tabs
 
@@ -17,4 +17,11 @@ test "clicking a line of braille puts the caret before its words" {
   expect tab.texts(css(".current .print")) == ["for water."]
   tab.press("x")
   expect tab.value("Handout text").contains("look xfor water")
+}
+
+test "the caret is followed onto a later sheet, and is let go with the focus" {
+  tab = tab_with(filler(25) + "The end")
+  expect tab.texts(css(".current .print")) == ["The end"]
+  tab.focus("Copies")
+  expect tab.count(css(".current")) == 0
 }

@@ -48,3 +48,11 @@ test "numbering takes a line from each sheet, whatever its size" {
   expect tab.texts(css("#sheet-2 .print")) == ["line", "2"]
   expect tab.texts(css("#sheet-2 .line-number")) == ["1", "27"]
 }
+
+test "a sheet's number isn't counted as a line to spare" {
+  tab = tab_with(filler(20))
+  tab.click("40 cells × 25 lines")
+  tab.click("Number each sheet on its last line")
+  expect tab.texts(css(".sheet header span, .spare")) == ["20 of 24 lines", "4 lines to spare"]
+  expect tab.texts(css(".verdict")) == ["It fits on one sheet, with 4 lines to spare."]
+}
