@@ -9,13 +9,14 @@ import ./tally { Tally }
 
 const narrow_window = "(max-width: 900px)"
 
-const halves = [
-  Pane { label: "Text", size: 500, least: 320 },
-  Pane { label: "Braille", least: 400 },
-]
-
 pub view Workspace() {
   var is_narrow = Window.matches_media(narrow_window)
+
+  // The text starts with about a third of the window, since braille is so much wider than print.
+  var halves = [
+    Pane { label: "Text", size: max(360, Window.size().0 * 36 / 100), least: 320 },
+    Pane { label: "Braille", least: 400 },
+  ]
 
   task follow_window {
     loop {
@@ -28,7 +29,7 @@ pub view Workspace() {
     if @is_narrow {
       <OneAtATime/>
     } else {
-      <Panes panes={halves}>
+      <Panes panes={@halves}>
         view pane(index) {
           if index == 0 { <Writing/> } else { <Preview/> }
         }
