@@ -19,3 +19,13 @@ test "the text shows where a sheet begins, even inside a paragraph, and what to 
   expect tab.texts(css(".sheet-start")) == ["Sheet 2"]
   expect tab.texts(css(".sheet-start + .trim")) == ["for water"]
 }
+
+test "the bar and the drawn sheets keep options with their question" {
+  second = "(ii) What did she see?\n(A) a pot\n(B) a well\n2. Write."
+  tab = tab_with("1. Choose.\n(i) Who was thirsty?\n(A) a crow\n(B) a fox\n{second}")
+  tab.store(:local, "settings", `{"paper": {"height": 5}}`)
+  tab.reload()
+  expect tab.texts(css(".opens-exercise")) == ["1. Choose.", "2. Write."]
+  expect tab.count(css(".in-exercise")) == 8
+  expect tab.texts(css("#sheet-2 .print")).join("\n") == second
+}

@@ -1,6 +1,7 @@
-import ./paper { Paper }
+import ./paper { Height, Paper }
 
 const small = Paper { width: 20, height: 5 }
+const spaces = ascii_set(" ")
 
 fn ascii(text: Str) -> Text {
   handout_text(Layout(text, Paper {}), :ascii).words().list().join(" ")
@@ -64,4 +65,48 @@ test "a pupil reads back what was typed, and it fits the paper" (picks: List<u8>
     expect sheet.lines().size <= paper.height
     expect sheet.lines().all(line => line.size <= paper.width)
   }
+}
+
+// The empty cells before each copied line, with a "|" where a sheet ends. A slash ends a typed
+// line.
+fn indents(typed: Str, height: Height = 25) -> Text {
+  braille = handout_text(Layout(typed.replace(" / ", "\n"), Paper { height }), :ascii)
+  sheets = braille.split_text(form_feed).list()
+  sheets.map(sheet => sheet.lines().map(line => "{line.skip(0, spaces)}").join(" ")).join(" | ")
+}
+
+test "questions (i) and (ii) keep their options (a) and (b)" {
+  typed = "1. Choose. / (i) Who was thirsty? / (a) a crow / (b) a fox"
+    + " / (ii) What did she see? / (a) a pot / (b) a well"
+  expect indents(typed, height: 5) == "0 2 4 4 | 2 4 4"
+}
+
+test "each exercise has its own order of letters and Roman numerals" {
+  expect indents("1. x / (a) x / (i) x / (ii) x / (b) x / 2. x / (i) x / (a) x / (b) x / (ii) x")
+    == "0 2 4 4 2 0 2 4 4 2"
+}
+
+test "questions (i) and (ii) keep their options (A) and (B)" {
+  typed = "1. Choose. / (i) Who was thirsty? / (A) a crow / (B) a fox"
+    + " / (ii) What did she see? / (A) a pot / (B) a well / 2. Write."
+  expect indents(typed, height: 5) == "0 2 4 4 | 2 4 4 0"
+}
+
+test "a question (a) keeps its options A. and B." {
+  expect indents("1. Choose. / (a) Who was thirsty? / A. a crow / B. a fox / (b) Why? / 2. Write.")
+    == "0 2 4 4 2 0"
+}
+
+test "an exercise keeps its parts (1) and (2)" {
+  typed = "Name / Class / Date / 1. Give the plural. / (1) box / (2) child / 2. Write."
+  expect indents(typed, height: 5) == "2 2 2 | 0 2 2 0"
+}
+
+test "a number that continues no inner list is an exercise" {
+  expect indents("1. Give the plural. / 1) box / 2. Write. / 3) Read. / 4. Say.") == "0 2 0 0 0"
+}
+
+test "an (i) after (h) is a letter, and capitals can label both exercises and options" {
+  expect indents("1. x / (g) x / (h) x / (i) x / (j) x") == "0 2 2 2 2"
+  expect indents("A. Pick. / 1. x / A. x / B. x / 2. x / B. Match. / 1. x") == "0 2 4 4 2 0 2"
 }

@@ -77,3 +77,8 @@ test "a divided word's continuation sign isn't counted as something to cut" {
   found = savings(["a crow sat on the " + "crow sat on the wall ".repeat(3) + "x".repeat(22)])
   expect found.map(saving => saving.trims[0].cells) == [23]
 }
+
+test "a trim counts on numbered parts moving with their exercise" {
+  found = savings([wall, "a", "1. x", "(1) x", "(2) x", "2. x", "(1) x", "(2) x"])
+  expect found.map(saving => (saving.trims[0].cut.line, saving.sheets)) == [(0, 2)]
+}
