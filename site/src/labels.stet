@@ -1,7 +1,8 @@
 // Recognises the labels that teachers put before exercises, such as "3.", "(b)" and "Q2".
 
-// A label's part goes inside any that's listed before it here. A `choice` is a capital that labels
-// an answer to pick, which only its place in the outline can show.
+// Down to `number`, a label goes inside any that's listed before it here. The rest go inside those,
+// in an order that depends on what's typed. A `choice` is a capital that labels an answer to pick,
+// which only its place in the outline can show.
 pub type Style =
   | exercise
   | capital_roman

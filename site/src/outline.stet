@@ -63,9 +63,7 @@ fn Nesting.place(edit self, chars: [Char], start: Int, follows_gap: Bool) -> Kin
 
   words = text_of(chars[start..].map(char => if is_space(char) { ' ' } else { char }))
   if label_of(words) is some(label) {
-    style = @style_here(label)
-    @open.retain(outer => Int(outer.style) < Int(style))
-    @open.push(Label { ..label, style })
+    @enter(Label { ..label, style: @style_here(label) })
     return :exercise(@open.size - 1)
   }
 
@@ -73,10 +71,33 @@ fn Nesting.place(edit self, chars: [Char], start: Int, follows_gap: Bool) -> Kin
   if @open.is_empty() { :prose } else { :exercise(@open.size) }
 }
 
+fn Nesting.enter(edit self, label: Label) {
+  @open.truncate(@depth_of(label))
+  @open.push(label)
+}
+
+// A part's label carries on the open list that it belongs to, or else begins one further in.
+fn Nesting.depth_of(self, label: Label) -> Int {
+  match label.style {
+    :small | :small_roman => @find(label.style) else @depth_outside([:bullet])
+    else => @open.count(outer => Int(outer.style) < Int(label.style))
+  }
+}
+
+fn Nesting.find(self, style: Style) -> Int? { @open.find_where(outer => outer.style == style) }
+
+// The depth just inside the last open label that has none of these styles.
+fn Nesting.depth_outside(self, styles: [Style]) -> Int {
+  (@open.find_last_where(outer => not styles.has(outer.style)) else -1) + 1
+}
+
 // "(i)" is a letter after "(h)", and "A." is an answer to pick if it's under a question.
 fn Nesting.style_here(self, label: Label) -> Style {
   if label.style is :exercise | :question | :number | :bullet { return label.style }
   if label.name == "A" and @open.last()?.style is some(:question | :number) { return :choice }
+
+  // "(j)" goes back to the letters, even if the Roman numeral "(i)" has come since.
+  if label.style == :small and @find(:small) is not none { return :small }
   @open.last_where(earlier => is_next_letter(earlier, label))?.style else label.style
 }
 

@@ -33,3 +33,16 @@ test "a letter's place decides what it labels" {
   expect shape("1. x\n(h) x\n(i) x\n(j) x") == "0111"
   expect shape("A. Pick.\n1. x\nA. x\nB. x\n2. x\nB. Match.\n1. x") == "0122101"
 }
+
+test "small letters and Roman numerals nest in the order typed" {
+  expect shape("Exercise 1\n1.\n(a)\n(i)\n(b)\n2.\n(i)\n(a)\n(ii)") == "012321232"
+  expect shape("(i)\n(a)\n(b)\n(ii)") == "0110"
+  expect shape("1.\n(i)\n- x\n(a)\n- x\n(b)\n(ii)") == "0122321"
+}
+
+test "a letter that's also a Roman numeral stays in its own list" {
+  expect shape("1.\n(i)\n(h)\n(i)\n(j)\n(ii)") == "012221"
+  expect shape("1.\n(iv)\n(a)\n(v)\n(a)") == "01212"
+  expect shape("1.\n(h)\n(i)\n(i)\n(j)") == "01121"
+  expect shape("1.\n(h)\n2.\n(i)\n(j)\n(k)") == "010111"
+}
