@@ -80,11 +80,16 @@ fn Nesting.enter(edit self, label: Label) {
 fn Nesting.depth_of(self, label: Label) -> Int {
   match label.style {
     :small | :small_roman => @find(label.style) else @depth_outside([:bullet])
+    :choice => @find_letter_before(label) else @depth_outside([:choice, :bullet])
     else => @open.count(outer => Int(outer.style) < Int(label.style))
   }
 }
 
 fn Nesting.find(self, style: Style) -> Int? { @open.find_where(outer => outer.style == style) }
+
+fn Nesting.find_letter_before(self, label: Label) -> Int? {
+  @open.find_last_where(earlier => is_next_letter(earlier, label))
+}
 
 // The depth just inside the last open label that has none of these styles.
 fn Nesting.depth_outside(self, styles: [Style]) -> Int {
@@ -94,11 +99,16 @@ fn Nesting.depth_outside(self, styles: [Style]) -> Int {
 // "(i)" is a letter after "(h)", and "A." is an answer to pick if it's under a question.
 fn Nesting.style_here(self, label: Label) -> Style {
   if label.style is :exercise | :question | :number | :bullet { return label.style }
-  if label.name == "A" and @open.last()?.style is some(:question | :number) { return :choice }
+  if label.name == "A" and @is_under_question() { return :choice }
 
   // "(j)" goes back to the letters, even if the Roman numeral "(i)" has come since.
   if label.style == :small and @find(:small) is not none { return :small }
-  @open.last_where(earlier => is_next_letter(earlier, label))?.style else label.style
+  if @find_letter_before(label) is some(depth) { @open[depth].style } else { label.style }
+}
+
+fn Nesting.is_under_question(self) -> Bool {
+  @open.last()?.style is some(:question | :number)
+    or @open.any(outer => outer.style is :small | :small_roman)
 }
 
 fn is_next_letter(earlier: Label, later: Label) -> Bool {

@@ -46,3 +46,15 @@ test "a letter that's also a Roman numeral stays in its own list" {
   expect shape("1.\n(h)\n(i)\n(i)\n(j)") == "01121"
   expect shape("1.\n(h)\n2.\n(i)\n(j)\n(k)") == "010111"
 }
+
+test "options that begin at A go inside their part" {
+  expect shape("(a)\nA)\nB)\n(b)") == "0110"
+  expect shape("1.\n(a)\n- a hint\nA.\n- x\nB.\n(b)") == "0122321"
+  expect shape("1.\n(a) Two blanks\nA.\nB.\nA.\nB.\n(b)") == "0122221"
+  expect shape("1.\nA.\n(i)\nA.\nB.\n(ii)\nB.") == "0123321"
+}
+
+test "a capital that continues no options isn't one" {
+  expect shape("A. Pick.\n(i)\n(A)\n(B)\nB. Match.\n(i)") == "012201"
+  expect shape("I. Pick.\n(a)\nA.\nB.\nII. Match.") == "01220"
+}
