@@ -1,20 +1,24 @@
 // Recognises the labels that teachers put before exercises, such as "3.", "(b)" and "Q2".
 
 // Down to `number`, a label goes inside any that's listed before it here. The rest go inside those,
-// in an order that depends on what's typed. A `choice` is a capital that labels an answer to pick,
-// which only its place in the outline can show.
+// in an order that depends on what's typed. An `inner_number` labels a part, and a `choice` is a
+// capital that labels an answer to pick. Only a label's place in the outline can show those two.
 pub type Style =
   | exercise
   | capital_roman
   | capital
   | question
   | number
+  | inner_number
   | choice
   | small
   | small_roman
   | bullet
 
-pub data Label { style: Style, name: Text }
+// As in "1.", "1)" and "(1)".
+pub type Brackets = neither | closing | both
+
+pub data Label { style: Style, name: Text, brackets: Brackets = :neither }
 
 const letters = ascii_set_where(byte => byte is 'a'..='z' | 'A'..='Z')
 const digits = ascii_set("0123456789")
@@ -44,7 +48,9 @@ fn short_label(line: Str) -> Label? {
   name = leading_name(bare)
   style = try style_of(name)
   rest = bare[name.size..]
-  if rest.starts_with(")") { return Label { style, name } }
+  if rest.starts_with(")") {
+    return Label { style, name, brackets: if line.starts_with("(") { :both } else { :closing } }
+  }
 
   // A full stop also turns up in "2.5 litres", "e.g." and "M. K. Gandhi".
   after = try rest.strip_prefix(".")

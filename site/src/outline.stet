@@ -1,6 +1,6 @@
 // Works out what each typed line is: a heading, a paragraph of prose, or part of an exercise.
 import ./cells { text_of }
-import ./labels { Label, Style, label_of }
+import ./labels { Brackets, Label, Style, label_of }
 import ./signs { is_space }
 
 // An exercise begins at depth 0, and takes in the deeper paragraphs that follow it. So does each of
@@ -52,8 +52,12 @@ fn words_start(chars: [Char]) -> Int {
   if is_number_sign { start - 1 } else { start }
 }
 
-// The labels of the exercise and the parts that are still open, outermost first.
-type Nesting { open: List<Label> = [] }
+type Nesting {
+  // The labels of the exercise and the parts that are still open, outermost first.
+  open: List<Label> = [],
+  // How this exercise's inner numbers are written. They may count on from one part to the next.
+  inner_brackets: Set<Brackets> = Set(),
+}
 
 fn Nesting.place(edit self, chars: [Char], start: Int, follows_gap: Bool) -> Kind {
   if chars[..start].has('#') {
@@ -73,19 +77,27 @@ fn Nesting.place(edit self, chars: [Char], start: Int, follows_gap: Bool) -> Kin
 
 fn Nesting.enter(edit self, label: Label) {
   @open.truncate(@depth_of(label))
+  if @open.is_empty() or Int(label.style) <= Int(Style.number) { @inner_brackets.clear() }
+  if label.style == :inner_number { @inner_brackets.add(label.brackets) }
   @open.push(label)
 }
 
 // A part's label carries on the open list that it belongs to, or else begins one further in.
 fn Nesting.depth_of(self, label: Label) -> Int {
   match label.style {
-    :small | :small_roman => @find(label.style) else @depth_outside([:bullet])
+    :inner_number => @find_written(:inner_number, label.brackets) else @open.size
     :choice => @find_letter_before(label) else @depth_outside([:choice, :bullet])
+    :small | :small_roman => @find(label.style) else @depth_outside([:bullet])
+    :bullet => @find(:bullet) else @open.size
     else => @open.count(outer => Int(outer.style) < Int(label.style))
   }
 }
 
 fn Nesting.find(self, style: Style) -> Int? { @open.find_where(outer => outer.style == style) }
+
+fn Nesting.find_written(self, style: Style, brackets: Brackets) -> Int? {
+  @open.find_where(outer => outer.style == style and outer.brackets == brackets)
+}
 
 fn Nesting.find_letter_before(self, label: Label) -> Int? {
   @open.find_last_where(earlier => is_next_letter(earlier, label))
@@ -98,6 +110,7 @@ fn Nesting.depth_outside(self, styles: [Style]) -> Int {
 
 // "(i)" is a letter after "(h)", and "A." is an answer to pick if it's under a question.
 fn Nesting.style_here(self, label: Label) -> Style {
+  if label.style == :number and @is_inner_number(label) { return :inner_number }
   if label.style is :exercise | :question | :number | :bullet { return label.style }
   if label.name == "A" and @is_under_question() { return :choice }
 
@@ -106,8 +119,18 @@ fn Nesting.style_here(self, label: Label) -> Style {
   if @find_letter_before(label) is some(depth) { @open[depth].style } else { label.style }
 }
 
+// "(1)" or "1)" begins a list inside an exercise whose own number is written another way. A bullet
+// at the margin has no number.
+fn Nesting.is_inner_number(self, number: Label) -> Bool {
+  if @open.first()?.style is none | some(:bullet) { return false }
+  if @inner_brackets.has(number.brackets) { return true }
+  number.name == "1"
+    and number.brackets != :neither
+    and @find_written(:number, number.brackets) is none
+}
+
 fn Nesting.is_under_question(self) -> Bool {
-  @open.last()?.style is some(:question | :number)
+  @open.last()?.style is some(:question | :number | :inner_number)
     or @open.any(outer => outer.style is :small | :small_roman)
 }
 

@@ -58,3 +58,34 @@ test "a capital that continues no options isn't one" {
   expect shape("A. Pick.\n(i)\n(A)\n(B)\nB. Match.\n(i)") == "012201"
   expect shape("I. Pick.\n(a)\nA.\nB.\nII. Match.") == "01220"
 }
+
+test "a list that begins at (1) or 1) goes inside the labelled line before it" {
+  expect shape("1.\nRead these.\n(1)\n\n(2)\n(4)\n2.") == "011110"
+  expect shape("{each("1.", "1)", "Q1", "A.", "Exercise 1")}\n(a)\n(1)\n(2)\n(b)") == "01221"
+  expect shape("Exercise 1\n1)\n(1)\nA.\nB.\n(2)\n2)") == "0123321"
+  expect shape("1.\n(1)\n1)\n2)\n(2)\n2.") == "012210"
+  expect shape("1.\n- x\n(1)\n(2)\n- x\n2.") == "012210"
+  expect shape("(a)\n(1)\n(2)\n(b)") == "0110"
+}
+
+test "inner numbers may begin again, or count on in the next part" {
+  expect shape("1.\n(1)\n(2)\n(a)\n(1)\n(a)") == "011212"
+  expect shape("1.\n(a)\n(1)\n(2)\n(b)\n(3)\n(4)\n2.") == "01221220"
+}
+
+test "an inner list ends with its exercise" {
+  expect shape("Exercise 1\n1.\n1)\n2.\n3)\n4.") == "012111"
+  expect shape("1.\n(1)\n# Next\n(a)\n(2)") == "01H00"
+  expect shape("1.\n(1)\n\nRead.\n(2)") == "01P0"
+}
+
+test "any other number begins an exercise" {
+  expect shape(each("(1)\n(a)\n(1)", "1)\n(a)\n1)", "(1)\n(a)\n1.", "1.\n(1)\n2)")) == "010"
+  expect shape(each("1.\n(2)\n(3)", "- x\n(1)\n(2)")) == "000"
+}
+
+test "a heading overrules a wrong guess" {
+  expect shape("1.\n(a)\n# Next\n{each("A.", "(1)", "1)", "(i)", "(b)", "- x")}") == "01H0"
+  expect shape("B. Pick.\n(a)\nA.\nB.\nC. Match.") == "01222"
+  expect shape("B. Pick.\n(a)\nA.\nB.\n# Next\nC. Match.") == "0122H0"
+}
