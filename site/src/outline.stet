@@ -32,8 +32,15 @@ pub fn lines_of(text: Str) -> List<List<Char>> {
 }
 
 pub fn read_outline(text: Str) -> List<Paragraph> {
+  // A heading always closes an exercise, so a teacher can overrule a wrong guess with one.
+  claim every at in 1..result.size {
+    if result[at - 1].kind == :heading { result[at].kind.depth() == 0 }
+  }
+
   var paragraphs = List<Paragraph>(), nesting = Nesting {}, follows_gap = false
   for line, chars in lines_of(text) {
+    invariant if paragraphs.last()?.kind == :heading { nesting.open.is_empty() }
+
     start = words_start(chars)
     if start < chars.size {
       kind = nesting.place(chars, start, follows_gap)
@@ -60,6 +67,9 @@ type Nesting {
 }
 
 fn Nesting.place(edit self, chars: [Char], start: Int, follows_gap: Bool) -> Kind {
+  claim if result == :heading { @open.is_empty() }
+  claim if old @open.is_empty() { result.depth() == 0 }
+
   if chars[..start].has('#') {
     @open.clear()
     return :heading
