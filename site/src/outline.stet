@@ -124,8 +124,9 @@ fn Nesting.style_here(self, label: Label) -> Style {
   if label.style is :exercise | :question | :number | :bullet { return label.style }
   if label.name == "A" and @is_under_question() { return :choice }
 
-  // "(j)" goes back to the letters, even if the Roman numeral "(i)" has come since.
-  if label.style == :small and @find(:small) is not none { return :small }
+  // "(j)" follows the letter "(i)", even if the Roman numeral "(i)" has come since.
+  follows_letter = @open.any(outer => outer.style == :small and is_next_letter(outer, label))
+  if label.style == :small and follows_letter { return :small }
   if @find_letter_before(label) is some(depth) { @open[depth].style } else { label.style }
 }
 

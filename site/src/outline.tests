@@ -44,6 +44,7 @@ test "a letter that's also a Roman numeral stays in its own list" {
   expect shape("1.\n(i)\n(h)\n(i)\n(j)\n(ii)") == "012221"
   expect shape("1.\n(iv)\n(a)\n(v)\n(a)") == "01212"
   expect shape("1.\n(h)\n(i)\n(i)\n(j)") == "01121"
+  expect shape("1.\n(a)\n(i)\n(j)") == "0122"
   expect shape("1.\n(h)\n2.\n(i)\n(j)\n(k)") == "010111"
 }
 
