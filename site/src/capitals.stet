@@ -1,5 +1,6 @@
 // Braille has one alphabet, so a sign announces a capital letter, word or passage.
 import ./cells { Cell }
+import ./fidelity { typed_cells }
 
 const fewest_words_in_a_passage = 3
 
@@ -7,8 +8,12 @@ const fewest_words_in_a_passage = 3
 type Stretch { end: Int, opening: Text, closing: Text = "" }
 
 pub fn mark_capitals(spelled: [Cell]) -> List<Cell> {
+  claim typed_cells(result) == typed_cells(spelled)
+
   var marked = List<Cell>(), at = 0
   while at < spelled.size {
+    invariant 0 <= at <= spelled.size and typed_cells(marked) == typed_cells(spelled[..at])
+
     if is_capital(spelled[at]) {
       stretch = stretch_at(spelled, at)
       marked.append(indicator(stretch.opening, spelled[at].column))
@@ -29,6 +34,8 @@ fn is_capital(cell: Cell) -> Bool { cell.print is some('A'..='Z') }
 fn is_small(cell: Cell) -> Bool { cell.print is some('a'..='z') }
 
 fn indicator(sign: Str, column: Int) -> List<Cell> {
+  claim typed_cells(result).is_empty()
+
   sign.chars.list().map(pattern => Cell { pattern, role: :capital_sign, column })
 }
 

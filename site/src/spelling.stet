@@ -1,5 +1,6 @@
 // Spells print out as cells, a character at a time. Indicators are added afterward.
 import ./cells { Cell, Role, no_dots }
+import ./fidelity { is_blank, spells, stands_for, typed_cells }
 import ./signs { is_letter, is_space }
 
 // Four dots are still an ellipsis and a full stop.
@@ -7,13 +8,21 @@ const fewest_dots_in_a_blank = 5
 
 // Spells a line from the column `start` on. A run of spaces takes one cell, or none at either end.
 pub fn spell(line: [Char], start: Int = 0) -> List<Cell> {
+  claim spells(typed_cells(result), line, start, line.size)
+
   var spelled = List<Cell>(), quotes = OpenQuotes {}, column = start
   while column < line.size {
+    invariant spells(typed_cells(spelled), line, start, column)
+
+    spec done = typed_cells(spelled)
     if blank_size(line[column..]) is some(size) {
-      spelled.append(cells_of(signs.answer_blank, :punctuation, column, '_'))
+      blank = cells_of(signs.answer_blank, :punctuation, column, '_')
+      proof fidelity.spells_next_sign(done, blank, line, start, column, column + size)
+      spelled.append(blank)
       column += size
     } else if is_space(line[column]) {
       end = column + run_size(line[column..], is_space)
+      proof fidelity.spells_past_spaces(done, line, start, column, end)
       if column > start and end < line.size {
         spelled.push(Cell { pattern: no_dots, role: :space, column, print: ' ' })
       }
@@ -21,7 +30,9 @@ pub fn spell(line: [Char], start: Int = 0) -> List<Cell> {
       column = end
     } else {
       (sign, role) = sign_at(line, column, edit quotes)
-      spelled.append(cells_of(sign, role, column, line[column]))
+      made = cells_of(sign, role, column, line[column])
+      proof fidelity.spells_next_sign(done, made, line, start, column, column + 1)
+      spelled.append(made)
       column += 1
     }
   }
@@ -31,6 +42,15 @@ pub fn spell(line: [Char], start: Int = 0) -> List<Cell> {
 
 // When a sign has several cells, its print goes over the one that's nearest to its word.
 fn cells_of(sign: Str, role: Role, column: Int, print: Char) -> List<Cell> {
+  claim result.size == sign.char_list().size > 0
+  claim if role is :letter | :numeral | :punctuation | :unsupported {
+    typed_cells(result) == result
+  }
+
+  claim every at, cell in result {
+    cell.pattern == sign.char_list()[at] and cell.role == role and cell.column == column
+  }
+
   var made = sign.chars.list().map(pattern => Cell { pattern, role, column })
   is_closing = print is ')' | ']' | '}' | '…' or sign == signs.closing_single_quote
   made[if is_closing { 0 } else { made.size - 1 }].print = print
@@ -43,6 +63,8 @@ fn run_size(chars: [Char], belongs: fn(Char) -> Bool) -> Int {
 
 // A blank to fill in is a row of underscores or dots, and has one sign however long it is.
 fn blank_size(chars: [Char]) -> Int? {
+  claim if result is some(size) { is_blank(chars, 0, size) }
+
   if chars[0] == '_' { return run_size(chars, char => char == '_') }
   size = run_size(chars, char => char is '.' | '…')
   dots = chars[..size].sum(char => if char == '…' { 3 } else { 1 })
@@ -50,6 +72,10 @@ fn blank_size(chars: [Char]) -> Int? {
 }
 
 fn sign_at(line: [Char], column: Int, edit quotes: OpenQuotes) -> (Text, Role) {
+  proved require 0 <= column < line.size and not is_space(line[column])
+  claim every pattern in result.0.char_list() { stands_for(pattern, result.1, line[column]) }
+  claim result.1 == :punctuation or result.0.char_list().size == 1
+
   char = line[column]
   if is_letter(char) { return ("{signs.letter(char)}", :letter) }
   if char.is_digit() { return ("{signs.digit(char)}", :numeral) }
