@@ -1,8 +1,9 @@
 // Lays a handout out on sheets. The preview and the copied braille both come from here.
 import ./braille { translate }
 import ./cells { Cell }
+import ./fidelity { spells, typed_cells }
 import ./numbers { has_no_false_digits }
-import ./outline { Kind, Paragraph, read_outline }
+import ./outline { Kind, Paragraph, lines_of, read_outline, words_start }
 import ./paging { Span, covers, exercise_end, paginate, splits_nothing }
 import ./paper { Paper, Width }
 import ./wrapping { Margins, wrap }
@@ -13,6 +14,20 @@ const deepest_indented = 3
 pub data Row { cells: List<Cell>, line: Int, kind: Kind }
 
 spec fn is_sound(row: [Cell], width: Int) -> Bool { row.size <= width and has_no_false_digits(row) }
+
+// The cells that stand for the characters of one typed line, on whichever rows they are.
+pub spec fn cells_of_line(rows: [Row], line: Int) -> [Cell] {
+  rows.flat_map(row => if row.line == line { typed_cells(row.cells) } else { [] })
+}
+
+// Whether the rows have all that was typed, in order, and nothing else.
+pub spec fn spell_out(rows: [Row], lines: [List<Char>]) -> Bool {
+  (every row in rows { 0 <= row.line < lines.size })
+    and (every at in 1..rows.size { rows[at - 1].line <= rows[at].line })
+    and (every line, chars in lines {
+      spells(cells_of_line(rows, line), chars, words_start(chars), chars.size)
+    })
+}
 
 pub type Layout {
   pub readonly paper: Paper,
@@ -30,10 +45,26 @@ pub type Layout {
   }
 
 pub fn Layout.new(text: Str, paper: Paper) -> Layout {
+  claim result.paper == paper
+  claim spell_out(result.rows, lines_of(text))
+
   paragraphs = read_outline(text)
   kinds = paragraphs.map(paragraph => paragraph.kind)
   var rows = List<Row>()
   for at, paragraph in paragraphs {
+    invariant every row in rows {
+      0 <= row.line and at > 0 and row.line <= paragraphs[at - 1].line
+    }
+
+    invariant every index in 1..rows.size { rows[index - 1].line <= rows[index].line }
+    invariant every done in paragraphs[..at] {
+      spells(cells_of_line(rows, done.line), done.chars, done.start, done.chars.size)
+    }
+
+    invariant every line: Int {
+      cells_of_line(rows, line).is_empty() or (any done in 0..at { paragraphs[done].line == line })
+    }
+
     rows.append(rows_of(paragraph, margins_of(kinds, at), paper.width))
   }
 
@@ -57,9 +88,23 @@ pub fn margins_of(kinds: [Kind], at: Int) -> Margins {
 
 pub fn rows_of(paragraph: Paragraph, margins: Margins, width: Width) -> List<Row> {
   claim every row in result { is_sound(row.cells, width) }
+  claim every row in result { row.line == paragraph.line }
+  claim spells(
+    cells_of_line(result, paragraph.line),
+    paragraph.chars,
+    paragraph.start,
+    paragraph.chars.size,
+  )
+  claim every line: Int {
+    line == paragraph.line or cells_of_line(result, line).is_empty()
+  }
 
+  wrapped = wrap(translate(paragraph.chars, start: paragraph.start), margins, width)
+  spec all = wrapped
   var rows = List<Row>()
-  for cells in take wrap(translate(paragraph.chars, start: paragraph.start), margins, width) {
+  for at, cells in take wrapped {
+    invariant cells_of_line(rows, paragraph.line) == all[..at].flat_map(row => typed_cells(row))
+
     // A row that runs over counts as a part of its paragraph, which keeps the two together.
     kind = if rows.is_empty() { paragraph.kind } else { paragraph.kind.deeper() }
     rows.push(Row { cells, line: paragraph.line, kind })

@@ -28,7 +28,21 @@ pub data Paragraph {
 pub data Extract { line: Int, from: Int, to: Int }
 
 pub fn lines_of(text: Str) -> List<List<Char>> {
+  claim result.map(line => line.map(char => Int(char))) == text.parts('\n').map(utf8_chars)
+
   text.split('\n').list().map(line => line.chars.list())
+}
+
+pub spec fn are_paragraphs_of(paragraphs: [Paragraph], lines: [List<Char>]) -> Bool {
+  (every at, paragraph in paragraphs {
+    0 <= paragraph.line < lines.size
+      and paragraph.chars == lines[paragraph.line]
+      and paragraph.start == words_start(paragraph.chars)
+      and (every earlier in 0..at { paragraphs[earlier].line < paragraph.line })
+  })
+    and (every line, chars in lines {
+      words_start(chars) == chars.size or (any paragraph in paragraphs { paragraph.line == line })
+    })
 }
 
 pub fn read_outline(text: Str) -> List<Paragraph> {
@@ -37,8 +51,13 @@ pub fn read_outline(text: Str) -> List<Paragraph> {
     if result[at - 1].kind == :heading { result[at].kind.depth() == 0 }
   }
 
+  // Each typed line that has any words is one paragraph.
+  claim are_paragraphs_of(result, lines_of(text))
+
   var paragraphs = List<Paragraph>(), nesting = Nesting {}, follows_gap = false
-  for line, chars in lines_of(text) {
+  lines = lines_of(text)
+  for line, chars in lines {
+    invariant are_paragraphs_of(paragraphs, lines[..line])
     invariant if paragraphs.last()?.kind == :heading { nesting.open.is_empty() }
 
     start = words_start(chars)
@@ -53,7 +72,11 @@ pub fn read_outline(text: Str) -> List<Paragraph> {
   paragraphs
 }
 
-fn words_start(chars: [Char]) -> Int {
+pub fn words_start(chars: [Char]) -> Int {
+  // Only spaces and a heading's marks are left out.
+  claim 0 <= result <= chars.size
+  claim every column in 0..result { is_space(chars[column]) or chars[column] == '#' }
+
   start = chars.find_where(char => not is_space(char) and char != '#') else return chars.size
   is_number_sign = start > 0 and chars[start - 1] == '#' and chars[start].is_digit()
   if is_number_sign { start - 1 } else { start }

@@ -1,5 +1,6 @@
 // Breaks a paragraph into rows. Its indicators are already among its cells, so they all count.
 import ./cells { Cell, Pattern, no_dots }
+import ./fidelity { typed_cells }
 import ./numbers { has_no_false_digits, reader_is_in_number }
 import ./paper { Width }
 
@@ -23,10 +24,12 @@ pub fn wrap(paragraph: [Cell], margins: Margins, width: Width) -> List<List<Cell
   claim every row in result { 0 < row.size <= width }
   claim every row in result { has_no_false_digits(row) }
   claim result.flat_map(row => content(row)) == content(paragraph)
+  claim result.flat_map(row => typed_cells(row)) == typed_cells(paragraph)
 
   var rows = List<List<Cell>>(), from = 0
   while from < paragraph.size {
     invariant rows.flat_map(row => content(row)) == content(paragraph[..from])
+    invariant rows.flat_map(row => typed_cells(row)) == typed_cells(paragraph[..from])
 
     if paragraph[from].role == :space {
       from += 1
@@ -78,6 +81,7 @@ fn row_of(paragraph: [Cell], from: Int, to: Int, indent: Int, is_divided: Bool) 
   proved require has_no_false_digits(paragraph)
   claim result.size == indent + to - from + (if is_divided { 1 } else { 0 })
   claim content(result) == content(paragraph[from..to])
+  claim typed_cells(result) == typed_cells(paragraph[from..to])
   claim has_no_false_digits(result)
 
   var row = empty_cells(indent, paragraph[from].column)
