@@ -39,6 +39,8 @@ expect raised_dots(no_dots).is_empty()
 pub fn as_unicode(cells: [Cell]) -> Text { text_of(cells.map(cell => cell.pattern)) }
 
 pub fn text_of(chars: [Char]) -> Text {
+  claim utf8_chars(result) == chars.map(char => Int(char))
+
   var text = ""
   for char in chars { text.push_char(char) }
   text

@@ -118,6 +118,9 @@ pub fn Layout.embossed(self, index: Int) -> List<List<Cell>> {
   require 0 <= index < @sheets.size
   claim result.size <= @paper.height
   claim every line in result { is_sound(line, @paper.width) }
+  claim @rows[@sheets[index].from..@sheets[index].to].map(row => row.cells).is_prefix_of(result)
+  claim result.size
+    == if @paper.is_numbered { @paper.height } else { @sheets[index].to - @sheets[index].from }
 
   sheet = @sheets[index]
   var lines = @rows[sheet.from..sheet.to].map(row => row.cells)
