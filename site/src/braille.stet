@@ -1,7 +1,7 @@
 // From print to braille.
 import ./capitals { mark_capitals }
 import ./cells { Cell }
-import ./fidelity { spells, typed_cells }
+import ./fidelity { has_no_lookalikes, spells, typed_cells }
 import ./numbers { has_no_false_digits, mark_numbers }
 import ./spelling { spell }
 
@@ -9,6 +9,7 @@ import ./spelling { spell }
 pub fn translate(line: [Char], start: Int = 0) -> List<Cell> {
   claim has_no_false_digits(result)
   claim spells(typed_cells(result), line, start, line.size)
+  claim has_no_lookalikes(result)
 
   // Numbers come last, since a capital sign ends a number and so saves a letter sign.
   mark_numbers(mark_capitals(spell(line, start: start)))

@@ -1,6 +1,6 @@
 // Braille has one alphabet, so a sign announces a capital letter, word or passage.
 import ./cells { Cell }
-import ./fidelity { typed_cells }
+import ./fidelity { has_no_lookalikes, typed_cells }
 
 const fewest_words_in_a_passage = 3
 
@@ -9,6 +9,7 @@ type Stretch { end: Int, opening: Text, closing: Text = "" }
 
 pub fn mark_capitals(spelled: [Cell]) -> List<Cell> {
   claim typed_cells(result) == typed_cells(spelled)
+  claim if has_no_lookalikes(spelled) { has_no_lookalikes(result) }
 
   var marked = List<Cell>(), at = 0
   while at < spelled.size {
@@ -34,6 +35,8 @@ fn is_capital(cell: Cell) -> Bool { cell.print is some('A'..='Z') }
 fn is_small(cell: Cell) -> Bool { cell.print is some('a'..='z') }
 
 fn indicator(sign: Str, column: Int) -> List<Cell> {
+  proved require sign is "" | "⠠" | "⠠⠠" | "⠠⠠⠠" | "⠠⠄"
+  claim every cell in result { cell.role == :capital_sign and cell.pattern is '⠠' | '⠄' }
   claim typed_cells(result).is_empty()
 
   sign.chars.list().map(pattern => Cell { pattern, role: :capital_sign, column })

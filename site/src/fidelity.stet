@@ -2,9 +2,21 @@
 import ./cells { Cell, Role }
 import ./signs { is_space, is_supported }
 
-// The cells that stand for typed characters, without the spaces and indicators among them.
-pub spec fn typed_cells(row: [Cell]) -> [Cell] {
-  row.filter(cell => cell.role is :letter | :numeral | :punctuation | :unsupported)
+// Whether a cell stands for a typed character, as spaces and indicators don't.
+pub spec fn is_typed(cell: Cell) -> Bool {
+  cell.role is :letter | :numeral | :punctuation | :unsupported
+}
+
+pub spec fn typed_cells(row: [Cell]) -> [Cell] { row.filter(is_typed) }
+
+// No other sign uses the empty cell or the full one, so a reader can tell these two roles.
+pub spec fn has_no_lookalikes(row: [Cell]) -> Bool {
+  opaque
+
+  every cell in row {
+    (cell.pattern == '\u{2800}') == (cell.role == :space)
+      and (cell.pattern == '⠿') == (cell.role == :unsupported)
+  }
 }
 
 // Whether these typed cells have a line's characters from the column `from` up to `to`.
@@ -37,7 +49,7 @@ spec fn omits_nothing(cells: [Cell], line: [Char], from: Int, to: Int) -> Bool {
 }
 
 // A blank has one sign, which belongs to its first character.
-spec fn lengthens_blank(line: [Char], column: Int) -> Bool {
+pub spec fn lengthens_blank(line: [Char], column: Int) -> Bool {
   any from in 0..column {
     any to in column + 1..=line.size { is_blank(line, from, to) }
   }

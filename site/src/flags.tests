@@ -29,3 +29,22 @@ test "an invisible character is named by its code" {
 test "a replacement is never flagged itself" (text: Text) {
   for flag in find_flags(text) { expect find_flags(flag.replacement() else "").is_empty() }
 }
+
+// The proofs take this list as given. A character that slipped onto it would never be flagged.
+test "just the listed characters are supported, and only spaces count as spaces" {
+  var marks = "", spaces = ""
+  for char in '\u{0}'..='\u{10ffff}' {
+    if signs.is_space(char) {
+      spaces.push_char(char)
+    } else if is_supported(char) {
+      marks.push_char(char)
+    }
+  }
+
+  expect marks
+    == `!"#$%&'()*+,-./0123456789:;<=>?@ABCDEFGHIJKLMNOPQRSTUVWXYZ[\]_`
+      + `abcdefghijklmnopqrstuvwxyz{}£°×÷‐‑–—‘’“”•…€−`
+  expect spaces
+    == "\t\r \u{a0}\u{2000}\u{2001}\u{2002}\u{2003}\u{2004}\u{2005}"
+      + "\u{2006}\u{2007}\u{2008}\u{2009}\u{200a}\u{202f}"
+}

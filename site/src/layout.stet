@@ -1,7 +1,7 @@
 // Lays a handout out on sheets. The preview and the copied braille both come from here.
 import ./braille { translate }
 import ./cells { Cell }
-import ./fidelity { spells, typed_cells }
+import ./fidelity { has_no_lookalikes, spells, typed_cells }
 import ./numbers { has_no_false_digits }
 import ./outline { Kind, Paragraph, lines_of, read_outline, words_start }
 import ./paging { Span, covers, exercise_end, paginate, splits_nothing }
@@ -13,7 +13,9 @@ const deepest_indented = 3
 
 pub data Row { cells: List<Cell>, line: Int, kind: Kind }
 
-spec fn is_sound(row: [Cell], width: Int) -> Bool { row.size <= width and has_no_false_digits(row) }
+spec fn is_sound(row: [Cell], width: Int) -> Bool {
+  row.size <= width and has_no_false_digits(row) and has_no_lookalikes(row)
+}
 
 // The cells that stand for the characters of one typed line, on whichever rows they are.
 pub spec fn cells_of_line(rows: [Row], line: Int) -> [Cell] {

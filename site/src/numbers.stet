@@ -1,7 +1,7 @@
 // The digits share their cells with the letters a to j. A number sign turns those cells into digits
 // until the number ends, so a letter that comes straight after one needs a letter sign.
 import ./cells { Cell, Pattern }
-import ./fidelity { typed_cells }
+import ./fidelity { has_no_lookalikes, typed_cells }
 
 pub const number_sign: Pattern = '⠼'
 pub const letter_sign: Pattern = '⠰'
@@ -55,6 +55,7 @@ pub fn mark_numbers(spelled: [Cell]) -> List<Cell> {
   claim has_no_missed_digits(result)
   claim without_signs(result) == without_signs(spelled)
   claim typed_cells(result) == typed_cells(spelled)
+  claim if has_no_lookalikes(spelled) { has_no_lookalikes(result) }
 
   var writer = Writer {}
   for cell in spelled {

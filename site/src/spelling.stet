@@ -1,6 +1,6 @@
 // Spells print out as cells, a character at a time. Indicators are added afterward.
 import ./cells { Cell, Role, no_dots }
-import ./fidelity { is_blank, spells, stands_for, typed_cells }
+import ./fidelity { has_no_lookalikes, is_blank, spells, stands_for, typed_cells }
 import ./signs { is_letter, is_space }
 
 // Four dots are still an ellipsis and a full stop.
@@ -9,6 +9,7 @@ const fewest_dots_in_a_blank = 5
 // Spells a line from the column `start` on. A run of spaces takes one cell, or none at either end.
 pub fn spell(line: [Char], start: Int = 0) -> List<Cell> {
   claim spells(typed_cells(result), line, start, line.size)
+  claim has_no_lookalikes(result)
 
   var spelled = List<Cell>(), quotes = OpenQuotes {}, column = start
   while column < line.size {

@@ -1,6 +1,6 @@
 // Breaks a paragraph into rows. Its indicators are already among its cells, so they all count.
 import ./cells { Cell, Pattern, no_dots }
-import ./fidelity { typed_cells }
+import ./fidelity { has_no_lookalikes, typed_cells }
 import ./numbers { has_no_false_digits, reader_is_in_number }
 import ./paper { Width }
 
@@ -20,9 +20,9 @@ spec fn content(row: [Cell]) -> [Cell] {
 
 // Each row begins with the empty cells of its margin, and so is just what will be embossed.
 pub fn wrap(paragraph: [Cell], margins: Margins, width: Width) -> List<List<Cell>> {
-  proved require has_no_false_digits(paragraph)
+  proved require has_no_false_digits(paragraph) and has_no_lookalikes(paragraph)
   claim every row in result { 0 < row.size <= width }
-  claim every row in result { has_no_false_digits(row) }
+  claim every row in result { has_no_false_digits(row) and has_no_lookalikes(row) }
   claim result.flat_map(row => content(row)) == content(paragraph)
   claim result.flat_map(row => typed_cells(row)) == typed_cells(paragraph)
 
