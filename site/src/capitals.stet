@@ -1,6 +1,7 @@
 // Braille has one alphabet, so a sign announces a capital letter, word or passage.
 import ./cells { Cell }
 import ./fidelity { has_no_lookalikes, typed_cells }
+import ./reading_on { ends_in_dot_five, has_no_space_after_dot_five, has_whole_words }
 
 const fewest_words_in_a_passage = 3
 
@@ -10,10 +11,14 @@ type Stretch { end: Int, opening: Text, closing: Text = "" }
 pub fn mark_capitals(spelled: [Cell]) -> List<Cell> {
   claim typed_cells(result) == typed_cells(spelled)
   claim if has_no_lookalikes(spelled) { has_no_lookalikes(result) }
+  claim if has_whole_words(spelled) { has_whole_words(result) }
 
   var marked = List<Cell>(), at = 0
   while at < spelled.size {
     invariant 0 <= at <= spelled.size and typed_cells(marked) == typed_cells(spelled[..at])
+    invariant if has_no_lookalikes(spelled) { has_no_lookalikes(marked) }
+    invariant if has_no_space_after_dot_five(spelled) { has_no_space_after_dot_five(marked) }
+    invariant if ends_in_dot_five(marked) { ends_in_dot_five(spelled[..at]) }
 
     if is_capital(spelled[at]) {
       stretch = stretch_at(spelled, at)

@@ -6,6 +6,7 @@ import ./numbers { has_no_false_digits }
 import ./outline { Kind, Paragraph, lines_of, read_outline, words_start }
 import ./paging { Span, covers, exercise_end, paginate, splits_nothing }
 import ./paper { Paper, Width }
+import ./reading_on { read_as_paragraphs }
 import ./wrapping { Margins, wrap }
 
 // Deeper parts than this aren't indented further, or they'd leave little room for words.
@@ -16,6 +17,8 @@ pub data Row { cells: List<Cell>, line: Int, kind: Kind }
 spec fn is_sound(row: [Cell], width: Int) -> Bool {
   row.size <= width and has_no_false_digits(row) and has_no_lookalikes(row)
 }
+
+pub spec fn cells_in(rows: [Row]) -> [List<Cell>] { rows.map(row => row.cells) }
 
 // The cells that stand for the characters of one typed line, on whichever rows they are.
 pub spec fn cells_of_line(rows: [Row], line: Int) -> [Cell] {
@@ -38,6 +41,7 @@ pub type Layout {
   pub readonly sheets: List<Span>,
 }
   claim every row in @rows { is_sound(row.cells, @paper.width) }
+  claim read_as_paragraphs(cells_in(@rows))
   claim covers(@sheets, @rows.size)
   claim every sheet in @sheets {
     0 <= sheet.from < sheet.to <= min(sheet.from + @paper.room(), @rows.size)
@@ -67,7 +71,11 @@ pub fn Layout.new(text: Str, paper: Paper) -> Layout {
       cells_of_line(rows, line).is_empty() or (any done in 0..at { paragraphs[done].line == line })
     }
 
-    rows.append(rows_of(paragraph, margins_of(kinds, at), paper.width))
+    invariant read_as_paragraphs(cells_in(rows))
+
+    added = rows_of(paragraph, margins_of(kinds, at), paper.width)
+    proof reading_on.reading_starts_afresh(cells_in(rows), cells_in(added))
+    rows.append(added)
   }
 
   sheets = paginate(rows.map(row => row.kind), paper.room())
@@ -90,6 +98,7 @@ pub fn margins_of(kinds: [Kind], at: Int) -> Margins {
 
 pub fn rows_of(paragraph: Paragraph, margins: Margins, width: Width) -> List<Row> {
   claim every row in result { is_sound(row.cells, width) }
+  claim read_as_paragraphs(cells_in(result))
   claim every row in result { row.line == paragraph.line }
   claim spells(
     cells_of_line(result, paragraph.line),
@@ -105,6 +114,7 @@ pub fn rows_of(paragraph: Paragraph, margins: Margins, width: Width) -> List<Row
   spec all = wrapped
   var rows = List<Row>()
   for at, cells in take wrapped {
+    invariant cells_in(rows) == all[..at]
     invariant cells_of_line(rows, paragraph.line) == all[..at].flat_map(row => typed_cells(row))
 
     // A row that runs over counts as a part of its paragraph, which keeps the two together.
@@ -120,7 +130,7 @@ pub fn Layout.embossed(self, index: Int) -> List<List<Cell>> {
   require 0 <= index < @sheets.size
   claim result.size <= @paper.height
   claim every line in result { is_sound(line, @paper.width) }
-  claim @rows[@sheets[index].from..@sheets[index].to].map(row => row.cells).is_prefix_of(result)
+  claim cells_in(@rows[@sheets[index].from..@sheets[index].to]).is_prefix_of(result)
   claim result.size
     == if @paper.is_numbered { @paper.height } else { @sheets[index].to - @sheets[index].from }
 

@@ -2,6 +2,7 @@
 // until the number ends, so a letter that comes straight after one needs a letter sign.
 import ./cells { Cell, Pattern }
 import ./fidelity { has_no_lookalikes, typed_cells }
+import ./reading_on { ends_in_dot_five, has_no_space_after_dot_five, has_whole_words }
 
 pub const number_sign: Pattern = '⠼'
 pub const letter_sign: Pattern = '⠰'
@@ -34,7 +35,7 @@ pub spec fn has_no_false_digits(row: [Cell]) -> Bool {
   }
 }
 
-spec fn has_no_missed_digits(row: [Cell]) -> Bool {
+pub spec fn has_no_missed_digits(row: [Cell]) -> Bool {
   every at in 0..row.size {
     if row[at].role == :numeral { reader_is_in_number(row, at) }
   }
@@ -56,9 +57,13 @@ pub fn mark_numbers(spelled: [Cell]) -> List<Cell> {
   claim without_signs(result) == without_signs(spelled)
   claim typed_cells(result) == typed_cells(spelled)
   claim if has_no_lookalikes(spelled) { has_no_lookalikes(result) }
+  claim if has_whole_words(spelled) { has_whole_words(result) }
 
   var writer = Writer {}
-  for cell in spelled {
+  for at, cell in spelled {
+    invariant if has_no_space_after_dot_five(spelled) { has_no_space_after_dot_five(writer.row) }
+    invariant ends_in_dot_five(writer.row) == ends_in_dot_five(spelled[..at])
+
     if cell.role == :numeral and not writer.in_number {
       writer.add(Cell { pattern: number_sign, role: :number_sign, column: cell.column })
     } else if cell.role != :numeral and writer.in_number and is_a_to_j(cell.pattern) {

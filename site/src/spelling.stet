@@ -1,6 +1,7 @@
 // Spells print out as cells, a character at a time. Indicators are added afterward.
 import ./cells { Cell, Role, no_dots }
 import ./fidelity { has_no_lookalikes, is_blank, spells, stands_for, typed_cells }
+import ./reading_on { has_whole_words }
 import ./signs { is_letter, is_space }
 
 // Four dots are still an ellipsis and a full stop.
@@ -10,10 +11,13 @@ const fewest_dots_in_a_blank = 5
 pub fn spell(line: [Char], start: Int = 0) -> List<Cell> {
   claim spells(typed_cells(result), line, start, line.size)
   claim has_no_lookalikes(result)
+  claim has_whole_words(result)
 
   var spelled = List<Cell>(), quotes = OpenQuotes {}, column = start
   while column < line.size {
     invariant spells(typed_cells(spelled), line, start, column)
+    invariant has_no_lookalikes(spelled)
+    invariant has_whole_words(spelled)
 
     spec done = typed_cells(spelled)
     if blank_size(line[column..]) is some(size) {
@@ -76,6 +80,7 @@ fn sign_at(line: [Char], column: Int, edit quotes: OpenQuotes) -> (Text, Role) {
   proved require 0 <= column < line.size and not is_space(line[column])
   claim every pattern in result.0.char_list() { stands_for(pattern, result.1, line[column]) }
   claim result.1 == :punctuation or result.0.char_list().size == 1
+  claim result.0.char_list().last() != '⠐'
 
   char = line[column]
   if is_letter(char) { return ("{signs.letter(char)}", :letter) }
