@@ -2,10 +2,95 @@
 // cell's role, so none of these promises trusts one.
 import ./fidelity { is_typed, lengthens_blank, stands_for }
 import ./flags { find_flags, is_flagged }
-import ./layout { Layout, Row, cells_of_line, spell_out }
+import ./layout { Layout, Row, cells_in, cells_of_line, spell_out }
+import ./numbers { feels_like_digit, is_read_as_digit }
 import ./outline { lines_of, words_start }
 import ./paper { Paper }
+import ./reading_on { carry_number_over, is_in_number, reads_rightly }
 import ./signs { is_space, is_supported }
+
+// Whether a pupil who has read all the rows above takes this cell for a digit.
+spec fn is_digit_to_pupil(rows: [Row], index: Int, at: Int) -> Bool {
+  row = rows.get(index) else return false
+  cell = row.cells.get(at) else return false
+  feels_like_digit(cell.pattern)
+    and is_in_number(row.cells, at, carry_number_over(cells_in(rows)[..index]))
+}
+
+// Whatever a pupil reads as a digit was typed as that digit, whether they read on from the row
+// above or start at this one.
+pub proof fn only_digits_are_read_as_digits(text: Str, paper: Paper, index: Int) {
+  claim if Layout(text, paper) returns layout and layout.rows.get(index) is some(row) {
+    every at, cell in row.cells {
+      if is_digit_to_pupil(layout.rows, index, at) or is_read_as_digit(row.cells, at) {
+        typed = lines_of(text)[row.line][cell.column]
+        typed is '0'..='9' and stands_for(cell.pattern, :numeral, typed)
+      }
+    }
+  }
+
+  if Layout(text, paper) returns layout and 0 <= index < layout.rows.size {
+    cells_were_typed(layout.rows, lines_of(text))
+    reading_on.each_row_reads_rightly(cells_in(layout.rows), index)
+  }
+}
+
+spec fn is_digit_read(rows: [Row], line: Int, column: Int) -> Bool {
+  any index, row in rows {
+    row.line == line
+      and (any at, cell in row.cells {
+        cell.column == column and is_digit_to_pupil(rows, index, at)
+      })
+  }
+}
+
+// A pupil who reads on from row to row misses no digit.
+pub proof fn every_digit_is_read(text: Str, paper: Paper) {
+  claim if Layout(text, paper) returns layout {
+    every line, chars in lines_of(text) {
+      every column, char in chars {
+        if char is '0'..='9' { is_digit_read(layout.rows, line, column) }
+      }
+    }
+  }
+
+  if Layout(text, paper) returns layout {
+    lines = lines_of(text)
+    cells_were_typed(layout.rows, lines)
+    characters_have_cells(layout.rows, lines)
+    prove every line, chars in lines {
+      every column, char in chars {
+        if char is '0'..='9' {
+          column >= words_start(chars) and not lengthens_blank(chars, column)
+        }
+      }
+    }
+
+    prove every index, row in layout.rows {
+      every at, cell in row.cells {
+        if is_typed(cell) and lines[row.line][cell.column] is '0'..='9' {
+          is_digit_read(layout.rows, row.line, cell.column)
+        }
+      }
+    } by {
+      digit_cell_is_read(layout, index, at, lines[row.line][cell.column])
+    }
+  }
+}
+
+proof fn digit_cell_is_read(layout: Layout, index: Int, at: Int, digit: Char) {
+  require 0 <= index < layout.rows.size and 0 <= at < layout.rows[index].cells.size
+
+  spec cell = layout.rows[index].cells[at]
+
+  require digit is '0'..='9' and stands_for(cell.pattern, cell.role, digit)
+
+  claim is_digit_read(layout.rows, layout.rows[index].line, cell.column)
+
+  prove feels_like_digit(cell.pattern) by { cases Int(digit) - Int('0') }
+  reading_on.each_row_reads_rightly(cells_in(layout.rows), index)
+  prove is_digit_to_pupil(layout.rows, index, at)
+}
 
 spec fn has_full_cell(rows: [Row], line: Int, column: Int) -> Bool {
   any row in rows {
