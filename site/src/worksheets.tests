@@ -1,14 +1,26 @@
 // Makes up worksheets whose levels are known, types them as a teacher would, and checks what a
 // pupil gets. The proofs start from each row's level, so they can't tell if a label was misread.
+import random
 import ./layout { Layout }
+import ./outline { Kind }
 import ./paper { Paper }
 
-type Counting = numbers | letters | romans | capitals
+// Down to `numbers`, these label exercises, and nest in this order.
+type Counting =
+  | exercises
+  | lettered_exercises
+  | capital_romans
+  | capitals
+  | questions
+  | numbers
+  | letters
+  | romans
+  | bullets
 
-table Marks | before: Str | after: Str {
-  full_stop | ""          | "."
-  bracket   | ""          | ")"
-  brackets  | "("         | ")"
+table Marks | before: Str | after: Str | exercise: Str | question: Str | bullet: Str {
+  full_stop | ""          | "."        | "Exercise "   | "Q"           | "-"
+  bracket   | ""          | ")"        | "EXERCISE "   | "Q."          | "*"
+  brackets  | "("         | ")"        | "Ex. "        | "Question "   | "•"
 }
 
 const romans = "i ii iii iv v vi vii viii ix x xi xii".words().list().map(word => "{word}")
@@ -17,92 +29,228 @@ const romans = "i ii iii iv v vi vii viii ix x xi xii".words().list().map(word =
 data Numbering { counting: Counting, marks: Marks, items: Int = 1 }
 
 fn Numbering.label(self) -> Text {
+  capital = "{Char(u8(Int('A') + @items - 1))}"
   name = match @counting {
+    :exercises => return "{@marks.exercise}{@items}"
+    :lettered_exercises => return "{@marks.exercise}{capital}"
+    :questions => return "{@marks.question}{@items}"
+    :bullets => return @marks.bullet
     :numbers => "{@items}"
-    :letters => "{Char(u8(Int('a') + @items - 1))}"
-    :capitals => "{Char(u8(Int('A') + @items - 1))}"
+    :letters => capital.lower_ascii()
+    :capitals => capital
     :romans => romans[@items - 1]
+    :capital_romans => romans[@items - 1].upper_ascii()
   }
 
   "{@marks.before}{name}{@marks.after}"
 }
 
+// Whether each of these is an exercise inside the one before, and none is a part.
+fn are_all_exercises(lists: [Numbering]) -> Bool {
+  for at in 1..lists.size {
+    (outer, inner) = (lists[at - 1], lists[at])
+    if not (Int(outer.counting) < Int(inner.counting) <= Int(Counting.numbers)) { return false }
+  }
+
+  true
+}
+
 // Whether README.md says that this list is read as one inside all of those.
 fn can_nest(inner: Numbering, lists: [Numbering]) -> Bool {
+  last = lists.last() else return true
+  if lists[0].counting == :bullets { return false }
   alike = lists.filter(list => list.counting == inner.counting)
-  is_after_h = lists.any(list => list.counting == :letters and list.items == 8)
+  at_h = lists.filter(list => list.items == 8).map(list => list.counting)
+  is_exercise = are_all_exercises(lists + [inner])
   match inner.counting {
-    :numbers => inner.marks != :full_stop and alike.all(list => list.marks != inner.marks)
-    :romans => alike.is_empty() and not is_after_h
-    :letters | :capitals => alike.is_empty()
+    :exercises | :lettered_exercises => false
+    :capital_romans => is_exercise and not at_h.has(:lettered_exercises)
+    :questions => is_exercise
+    :capitals => is_exercise or last.counting is :questions | :numbers | :letters | :romans
+    :numbers if inner.marks == :full_stop => is_exercise
+    :numbers => alike.all(list => list.marks != inner.marks)
+    :romans => alike.is_empty() and not at_h.has(:letters)
+    :letters | :bullets => alike.is_empty()
   }
 }
 
-type Levels = Int where 0 <= it <= 3
+// README.md says that a section "C." just after the options "(A)" and "(B)" is read as an option.
+fn can_go_on(lists: [Numbering], level: Int) -> Bool {
+  list = lists[level]
+  is_next_option = list.counting == :capitals
+    and lists[level + 1..].any(inner => inner.counting == :capitals and inner.items == list.items)
+  list.items < romans.size and not is_next_option
+}
+
+type Levels = Int where 0 <= it <= 7
 type Items = Int where 1 <= it <= 4
-type Step = begin_list(Counting, Marks) | go_on(levels_out: Levels, items: Items)
+type Unlabelled = words | empty_line | heading
+type Step = begin_list(Counting, Marks) | go_on(levels_out: Levels, items: Items) | add(Unlabelled)
 
-data Item { label: Text, level: Int }
+// A typed line, and what it's meant to be. An empty one has no kind.
+data Item { label: Text, kind: Kind? }
 
-fn worksheet(exercise_marks: Marks, steps: [Step]) -> List<Item> {
-  var lists: List<Numbering> = [Numbering { counting: :numbers, marks: exercise_marks }]
-  var typed: List<Item> = [latest_item(lists)]
+type Worksheet { typed: List<Item> = [], lists: List<Numbering> = [] }
+
+fn worksheet(steps: [Step]) -> List<Item> {
+  var sheet = Worksheet {}
   for step in steps {
     match step {
-      :begin_list(counting, marks) => if can_nest(Numbering { counting, marks }, lists) {
-        lists.push(Numbering { counting, marks })
-        typed.push(latest_item(lists))
-      }
-      :go_on(levels_out, items) => {
-        level = max(lists.size - 1 - levels_out, 0)
-        for _ in 0..min(items, romans.size - lists[level].items) {
-          lists.truncate(level + 1)
-          lists[level].items += 1
-          typed.push(latest_item(lists))
-        }
-      }
+      :begin_list(counting, marks) => sheet.begin_list(Numbering { counting, marks })
+      :go_on(levels_out, items) => sheet.go_on(max(sheet.lists.size - 1 - levels_out, 0), items)
+      :add(line) => sheet.add(line)
     }
   }
 
-  typed
+  sheet.typed
 }
 
-fn latest_item(lists: [Numbering]) -> Item {
-  Item { label: lists[lists.size - 1].label(), level: lists.size - 1 }
+// A bullet can have only numbers inside it. Any other list goes inside the line that it's under.
+fn Worksheet.begin_list(edit self, list: Numbering) {
+  ends_bullets = @lists.last()?.counting == :bullets and list.counting != :numbers
+  level = @lists.size - (if ends_bullets { 1 } else { 0 })
+  if not can_nest(list, @lists[..level]) { return }
+
+  // Options go inside a numbered line only if no other label comes between.
+  is_numbered = @lists[..level].last()?.counting is some(:questions | :numbers)
+  if ends_bullets and list.counting == :capitals and is_numbered { return }
+  @lists.truncate(level)
+  @lists.push(list)
+  @add_item()
+}
+
+fn Worksheet.go_on(edit self, level: Int, items: Int) {
+  for _ in 0..items {
+    if @lists.is_empty() or not can_go_on(@lists, level) { return }
+    @lists.truncate(level + 1)
+    @lists[level].items += 1
+    @add_item()
+  }
+}
+
+fn Worksheet.add_item(edit self) {
+  level = @lists.size - 1
+  @typed.push(Item { label: @lists[level].label(), kind: :exercise(level) })
+}
+
+fn Worksheet.add(edit self, line: Unlabelled) {
+  follows_gap = @typed.last()?.kind is none
+  if line == :heading or (line == :words and follows_gap) { @lists.clear() }
+  @typed.push(match line {
+    :empty_line => Item { label: "", kind: none }
+    :heading => Item { label: "#", kind: :heading }
+    :words if @lists.is_empty() => Item { label: "A", kind: :prose }
+    :words => Item { label: "I", kind: :exercise(@lists.size) }
+  })
 }
 
 // Every third item runs over onto a second row.
 fn lay_out(items: [Item], paper: Paper) -> Layout {
   var text = ""
   for at, item in items {
-    words = if at % 3 == 2 { paper.width / 5 } else { 1 }
+    words = if item.kind is none { 0 } else if at % 3 == 2 { paper.width / 5 } else { 1 }
     text.add("{item.label}{" crow".repeat(words)}\n")
   }
 
   Layout(text, paper)
 }
 
-test "the items of a list all start in their level's cell" (marks: Marks, steps: List<Step>) {
-  items = worksheet(marks, steps.first_items(40))
-  typed_lines = lay_out(items, Paper {}).rows.chunks_by(row => row.line).list()
-  expect typed_lines.map(rows => rows[0].cells.find_where(cell => cell.role != :space))
-    == items.map(item => some(min(2 * item.level, 6)))
+// Indents stop at six cells, so this looks at the levels too.
+fn expect_right_levels(items: [Item]) {
+  rows = lay_out(items, Paper {}).rows
+  for line, item in items {
+    first = rows.first_where(row => row.line == line)
+    labels = items[..line + 1].last_items(16).map(earlier => earlier.label).join(" / ")
+    expect (labels, first?.kind) == (labels, item.kind)
+    if item.kind is some(:exercise(level)) {
+      expect first?.cells.find_where(cell => cell.role != :space) == min(2 * level, 6)
+    }
+  }
 }
 
-test "a question and its options that fit on a sheet are on one" (
-  marks: Marks,
-  steps: List<Step>,
-  paper: Paper,
-) {
-  items = worksheet(marks, steps.first_items(40))
+fn expect_nothing_split(items: [Item], paper: Paper) {
   laid_out = lay_out(items, paper)
+  room = if paper.is_numbered { paper.height - 1 } else { paper.height }
   for from, question in items {
+    some(:exercise(level)) = question.kind else continue
     var to = from + 1
-    while to < items.size and items[to].level > question.level { to += 1 }
+    while to < items.size and (items[to].kind?.depth() else level + 1) > level { to += 1 }
     rows_on_each = laid_out.sheets.map(sheet => {
       laid_out.rows[sheet.from..sheet.to].count(row => from <= row.line < to)
     })
 
-    expect rows_on_each.sum() > paper.room() or rows_on_each.count(rows => rows > 0) == 1
+    expect rows_on_each.sum() > room or rows_on_each.count(rows => rows > 0) == 1
   }
+}
+
+test "the items of a list all start in their level's cell" (
+  counting: Counting,
+  marks: Marks,
+  steps: List<Step>,
+) {
+  expect_right_levels(worksheet([:begin_list(counting, marks)] + steps.first_items(40)))
+}
+
+test "a question and its options that fit on a sheet are on one" (
+  counting: Counting,
+  marks: Marks,
+  steps: List<Step>,
+  paper: Paper,
+) {
+  expect_nothing_split(worksheet([:begin_list(counting, marks)] + steps.first_items(40)), paper)
+}
+
+// Generated steps seldom get deep, or as far as "(i)" and "I.", so these favour going in and on.
+fn long_worksheet(seed: Int) -> List<Item> {
+  var dice = random.new(seed), steps = List<Step>()
+  for _ in 0..100 {
+    steps.push(match dice.below(40) {
+      0 => :add(:heading)
+      1..=3 => :add(:empty_line)
+      4..=6 => :add(:words)
+      7..=10 => :go_on(dice.below(8), dice.below(4) + 1)
+      11..=18 => :go_on(dice.below(2), dice.below(4) + 1)
+      else => :begin_list(Counting.all[dice.below(Counting.all.size)], Marks.all[dice.below(3)])
+    })
+  }
+
+  worksheet(steps)
+}
+
+test "long worksheets keep their levels and their questions" (seed: u16, paper: Paper) {
+  items = long_worksheet(seed)
+  expect_right_levels(items)
+  expect_nothing_split(items, paper)
+}
+
+test "the long worksheets have every sort of line, at every depth" {
+  items = List.filled_by(100, seed => long_worksheet(seed)).flat_map(typed => typed)
+  for label in [
+    "Exercise 2", "Ex. B", "II.", "J.", "Q2", "10.", "(j)", "(x)", "•", "#", "A", "I", "",
+  ] {
+    expect items.any(item => item.label == label)
+  }
+
+  expect items.any(item => item.kind == :exercise(7))
+}
+
+// Chance seldom puts all five in order.
+test "each choice of exercise labels nests in order, above parts of every sort" {
+  chosen = each(1..32)
+  var steps = List<Step>()
+  for at, counting in [Counting.exercises, :capital_romans, :capitals, :questions, :numbers] {
+    if (chosen >> at) & 1 == 1 { steps.push(:begin_list(counting, :full_stop)) }
+  }
+
+  exercises = steps.size
+  for counting in [Counting.letters, :bullets, :numbers, :romans, :capitals] {
+    steps.extend([:add(:words), :add(:empty_line), :begin_list(counting, :brackets)])
+  }
+
+  for _ in 1..exercises + 5 { steps.push(:go_on(1, 1)) }
+  items = worksheet(steps)
+  expect items.any(item => item.kind == :exercise(exercises + 4))
+  expect items.last()?.kind == :exercise(0)
+  expect_right_levels(items)
+  expect_nothing_split(items, Paper { height: each(5, 12, 25) })
 }
