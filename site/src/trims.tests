@@ -1,3 +1,4 @@
+import random
 import ./cells { text_of }
 import ./outline { lines_of }
 import ./paper { Paper }
@@ -59,18 +60,90 @@ const samples: List<Text> = [
   "{pot} {wall} 3b?",
 ]
 
+fn sheets_after(text: Str, cuts: [Extract], paper: Paper) -> Int {
+  var lines = lines_of(text)
+  for cut in cuts { lines[cut.line].remove_range(cut.from, cut.to) }
+  Layout(lines.map(line => text_of(line)).join("\n"), paper).sheets.size
+}
+
+// Cuts the marked words of each saving, as the teacher would, and counts the sheets again.
+fn checked_savings(text: Str, paper: Paper) -> List<Saving> {
+  before = Layout(text, paper)
+  found = find_savings(before)
+  for saving in found {
+    expect sheets_after(text, saving.trims.map(trim => trim.cut), paper) == saving.sheets
+    expect saving.sheets < before.sheets.size and 1 <= saving.trims.size <= 3
+  }
+
+  found
+}
+
 test "making a saving's cuts really leaves the sheets that it says" (picks: List<u8>) {
   text = picks.first_items(20).map(pick => samples[Int(pick) % samples.size]).join("\n")
-  before = Layout(text, small)
-  for saving in find_savings(before) {
-    var lines = lines_of(text)
-    for trim in saving.trims {
-      lines[trim.cut.line].remove_range(trim.cut.from, trim.cut.to)
+  _ = checked_savings(text, small)
+}
+
+test "on every paper, a trim is offered just when one row would save a sheet" {
+  set_time_limit(120s)
+  (width, is_numbered) = (each(20..=48), each(false, true))
+  for height in 5..=40 {
+    paper = Paper { width, height, is_numbered }
+    full_sheet =
+      "{"x".repeat(width - 2)} y" + "\na".repeat(height - (if is_numbered { 3 } else { 2 }))
+    trim = Trim {
+      cut: Extract { line: 0, from: width - 2, to: width },
+      words: 1,
+      cells: 2,
+      rows: 1,
     }
 
-    after = Layout(lines.map(line => text_of(line)).join("\n"), small)
-    expect after.sheets.size == saving.sheets and saving.sheets < before.sheets.size
+    expect checked_savings(full_sheet, paper).is_empty()
+    expect checked_savings(full_sheet + "\na", paper) == [Saving { trims: [trim], sheets: 1 }]
+    expect checked_savings(full_sheet + "\na\na", paper).is_empty()
   }
+}
+
+const openings: List<Text> = [
+  "", "\n", "# ", "1. ", "Q2 ", "(a) ", "(i) ", "- ", "Exercise ", "A. ",
+]
+
+const vocabulary: List<Text> = [
+  "a", "crow", "pebbles", "Nagpur", "GO", "B.", "3b", "1,000", "'the", "pot'", `"so"`, "why?",
+  "___", ".......", "₹", "extraordinarily-long-winded", "no!!!!!!!!!!!!!",
+]
+
+// A handout that has only just run on to another sheet, since that's when a trim may help.
+fn overflowing(seed: Int, paper: Paper) -> Text {
+  var dice = random.new(seed), text = ""
+  full_sheets = 1 + dice.below(2)
+  while Layout(text, paper).sheets.size <= full_sheets {
+    text.add(openings[dice.below(openings.size)])
+    for _ in 0..=dice.below(paper.width / 2) {
+      text.add("{vocabulary[dice.below(vocabulary.size)]} ")
+    }
+
+    text.add("\n")
+  }
+
+  text
+}
+
+test "a saving holds on any paper, with sheets numbered or not" (seed: u16, paper: Paper) {
+  set_time_limit(120s)
+  _ = checked_savings(overflowing(seed, paper), paper)
+}
+
+test "those handouts do get savings, of one trim and of several, on the usual papers" {
+  set_time_limit(120s)
+  (width, height) = each((40, 25), (30, 27), (20, 18))
+  paper = Paper { width, height, is_numbered: each(false, true) }
+  var found = List<Saving>()
+  for seed in 0..20 {
+    found.append(checked_savings(overflowing(seed, paper), paper))
+  }
+
+  expect found.count(saving => saving.trims.size == 1) >= 10
+  expect found.any(saving => saving.trims.size > 1)
 }
 
 test "a divided word's continuation sign isn't counted as something to cut" {
