@@ -82,6 +82,10 @@ pub fn words_start(chars: [Char]) -> Int {
   if is_number_sign { start - 1 } else { start }
 }
 
+pub fn label_at(chars: [Char], start: Int) -> Label? {
+  label_of(text_of(chars[start..].map(char => if is_space(char) { ' ' } else { char })))
+}
+
 type Nesting {
   // The labels of the exercise and the parts that are still open, outermost first.
   open: List<Label> = [],
@@ -98,8 +102,7 @@ fn Nesting.place(edit self, chars: [Char], start: Int, follows_gap: Bool) -> Kin
     return :heading
   }
 
-  words = text_of(chars[start..].map(char => if is_space(char) { ' ' } else { char }))
-  if label_of(words) is some(label) {
+  if label_at(chars, start) is some(label) {
     @enter(Label { ..label, style: @style_here(label) })
     return :exercise(@open.size - 1)
   }

@@ -2,7 +2,7 @@
 // always save paper, so each idea is tried by breaking the handout into sheets again.
 import ./braille { translate }
 import ./layout { Layout, Row, margins_of, rows_of }
-import ./outline { Extract, Kind, Paragraph }
+import ./outline { Extract, Kind, Paragraph, label_at }
 import ./paging { paginate }
 import ./paper { Width }
 import ./signs { is_space }
@@ -69,12 +69,19 @@ fn small_trims(paragraph: Paragraph, margins: Margins, width: Width) -> List<Tri
   (size, to) = (cell_count(paragraph), ending_start(paragraph.chars))
   var trims = List<Trim>()
   for later_words, from in word_ends(paragraph.chars[..to]).reversed() {
+    if from <= paragraph.start { break }
     shorter = Paragraph { ..paragraph, chars: paragraph.chars[..from] + paragraph.chars[to..] }
     rows = height - rows_of(shorter, margins, width).size
     if rows <= (trims.last()?.rows else 0) { continue }
 
     cells = size - cell_count(shorter)
     if cells * 3 > size or rows > most_rows_in_a_trim { break }
+
+    // With another label, the line would have other margins, and might be in another exercise.
+    if label_at(shorter.chars, shorter.start) != label_at(paragraph.chars, paragraph.start) {
+      break
+    }
+
     cut = Extract { line: paragraph.line, from, to }
     trims.push(Trim { cut, words: later_words + 1, cells, rows })
     if rows == most_rows_in_a_trim { break }

@@ -155,3 +155,20 @@ test "a trim counts on numbered parts moving with their exercise" {
   found = savings([wall, "a", "1. x", "(1) x", "(2) x", "2. x", "(1) x", "(2) x"])
   expect found.map(saving => (saving.trims[0].cut.line, saving.sheets)) == [(0, 2)]
 }
+
+// Without its number the line would be prose, which is indented and so would still run over.
+test "a trim doesn't cut a label, or a heading's only word" {
+  expect savings(["a", "b", "Exercise 1!!!!!!!!!!", "c", "d"]).is_empty()
+  expect savings(["Exercise 1", "I.", "A.", "QUESTION 10:", "(a) d"]).is_empty()
+  expect savings(["# a!!!!!!!!!!!!!!!", "b", "c", "d", "e"]).is_empty()
+}
+
+test "a saving holds where a cut would unmake a label, or make one" {
+  above = each("a\nb", "1. a\n(a) b")
+  opening = each("# a", "#  a b", "Exercise 1", "Q 2", "3 a", "A. B", "b c", "- a", "(a) b")
+  for marks in 0..24 {
+    for ending in [".{"!".repeat(marks)}", ".{" !".repeat(marks)}"] {
+      _ = checked_savings("{above}\n{opening}{ending}\nc\nd", small)
+    }
+  }
+}
