@@ -1,0 +1,59 @@
+// The teacher's copy, as the print styles show it. test/printed-pages checks where its pages break.
+import test_tabs { BrowserTab, css, role }
+import ./page_helpers { filler, tab_with }
+
+with test_tabs
+
+// In pixels, what both A4 and Letter paper have inside margins of 10 mm.
+const page_width = 718
+const page_height = 980
+
+fn shown_lines(tab: BrowserTab) -> List<Text> { tab.screen().lines()[1..].map(line => "{line}") }
+
+test "a printout has every sheet and nothing else, from a wide window or either tab of a phone" {
+  set_time_limit(120s)
+  tab = tab_with(filler(24) + "1. Pay ₹5\n(a) 3b")
+  phone_tab = each("", "Text", "Braille")
+  tab.resize(if phone_tab.is_empty() { 1280 } else { 360 }, 740)
+  if not phone_tab.is_empty() { tab.click(role(:tab, phone_tab)) }
+  tab.click("My handouts")
+  tab.click("Print a teacher’s copy")
+  on_screen = shown_lines(tab)
+
+  tab.set_printing(true)
+  expect shown_lines(tab).map(line => "{line.first_bytes(12)}") == ["Sheet 1 of 2", "Sheet 2 of 2"]
+  expect tab.texts(css("#sheet-1 .print")) == List.filled(24, "line")
+  expect tab.texts(css("#sheet-2 .print")) == ["1. Pay 5", "(a) 3b"]
+  expect tab.texts(css(".tint-missing")) == ["₹"]
+  expect tab.bounding_boxes(css(".dots")).size == 26
+
+  tab.set_printing(false)
+  expect shown_lines(tab) == on_screen and tab.is_visible("Get braille")
+}
+
+test "each sheet fits a printed page and fills its width or height, whatever the braille paper" {
+  set_time_limit(120s)
+  tab = tab_with(filler(41))
+  tab.resize(page_width, page_height)
+  for (width, height) in [(40, 25), (30, 27), (20, 18), (20, 5), (20, 40), (48, 5), (48, 40)] {
+    for is_numbered in [false, true] {
+      paper = "\{\"width\": {width}, \"height\": {height}, \"is_numbered\": {is_numbered}}"
+      tab.store(:local, "settings", "\{\"paper\": {paper}}")
+      tab.reload()
+      tab.set_printing(true)
+      sheets = tab.bounding_boxes(css(".sheet"))
+      expect sheets.size == 41.ceil_div(if is_numbered { height - 1 } else { height })
+      for sheet in sheets {
+        expect sheet.x >= 0 and sheet.x + sheet.width <= F64(page_width)
+        expect sheet.height <= F64(page_height)
+        expect max(sheet.width / F64(page_width), sheet.height / F64(page_height)) > 0.9
+      }
+    }
+  }
+}
+
+test "an empty handout has nothing to print" {
+  tab = tab_with("")
+  tab.click("My handouts")
+  expect tab.is_disabled("Print a teacher’s copy")
+}
