@@ -23,7 +23,7 @@ test "every sign has its ASCII form" {
     == `@& @A "9 "6 "- "8 "/ "7 @< @> .0 ^J @S @L @E =`
 }
 
-// Reads ASCII braille back into print as a pupil would, from the dots alone, and skips the spaces.
+// Reads ASCII braille back into print as a pupil would, from the dots alone.
 fn read_back(braille: Str) -> Text {
   joined = braille.replace(form_feed, "").replace("\r\n", "\n")
   var print = "", in_number = false, capitals = 0, is_continued = false
@@ -37,6 +37,7 @@ fn read_back(braille: Str) -> Text {
       '4' => print.add(".")
       '1' => print.add(",")
       '-' => print.add("-")
+      ' ' | '\n' => print.add(" ")
       'A'..='J' if in_number => print.add("{(Int(cell) - Int('A') + 1) % 10}")
       'A'..='Z' => print.push_char(if capitals > 0 { cell } else { cell.lower_ascii() })
       else => {}
@@ -60,10 +61,26 @@ test "a pupil reads back what was typed, and it fits the paper" (picks: List<u8>
   text = picks.map(pick => pieces[Int(pick) % pieces.size]).join("").replace("..", ". .")
   paper = Paper { width: 20, height: 5 + Int(height) % 4 }
   braille = handout_text(Layout(text, paper), :ascii)
-  expect read_back(braille) == text.words().list().join("")
+  expect read_back(braille).words().list() == text.words().list()
   for sheet in braille.split_text(form_feed) {
     expect sheet.lines().size <= paper.height
     expect sheet.lines().all(line => line.size <= paper.width)
+  }
+}
+
+test "a divided number reads on, even past a sheet's number" {
+  (width, is_numbered) = (each(20, 31, 48), each(false, true))
+  (opening, words) = each(("", ""), ("# ", ""), ("1. ", "1. "))
+  for digits in width - 10..2 * width {
+    for ending in ["2", "b", ".5", ".b", ",0", "B2"] {
+      word = "1".repeat(digits) + ending
+      above = "x\n".repeat(if is_numbered { 3 } else { 4 })
+      laid_out = Layout("{above}{opening}{word}\nb", Paper { width, height: 5, is_numbered })
+      sheets = handout_text(laid_out, :ascii).split_text(form_feed).list()
+      bodies =
+        sheets.map(sheet => sheet.lines().first_items(if is_numbered { 4 } else { 5 }).join("\n"))
+      expect read_back(bodies.join("\n")).words().list() == "{above}{words}{word} b".words().list()
+    }
   }
 }
 

@@ -30,3 +30,19 @@ test "a letter sign goes down to the next row with its letter" {
 }
 
 test "nothing takes no rows" { expect rows("  ").is_empty() }
+
+type WordSize = Int where 1 <= it <= 12
+
+test "a row ends only if the next word wouldn't fit" (
+  sizes: List<WordSize>,
+  first: Indent,
+  rest: Indent,
+  width: Width,
+) {
+  print = sizes.map(size => "x".repeat(size)).join(" ")
+  wrapped = wrap(translate(print.chars.list()), :indented(first, rest), width)
+  for at in 1..wrapped.size {
+    next_word = dots(wrapped[at]).words().list()[0].char_count()
+    expect wrapped[at - 1].size + 1 + next_word > width
+  }
+}
