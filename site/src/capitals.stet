@@ -16,7 +16,6 @@ pub fn mark_capitals(spelled: [Cell]) -> List<Cell> {
   var marked = List<Cell>(), at = 0
   while at < spelled.size {
     invariant 0 <= at <= spelled.size and typed_cells(marked) == typed_cells(spelled[..at])
-    invariant if has_no_lookalikes(spelled) { has_no_lookalikes(marked) }
     invariant if has_no_space_after_dot_five(spelled) { has_no_space_after_dot_five(marked) }
     invariant if ends_in_dot_five(marked) { ends_in_dot_five(spelled[..at]) }
 

@@ -121,10 +121,6 @@ pub proof fn spells_next_sign(
 
   require sign.size == 1 or (sign.size > 1 and sign.all(cell => cell.role == :punctuation))
   claim spells(cells + sign, line, from, to)
-
-  prove (cells + sign)[cells.size].column == at
-  prove every index in 0..cells.size { (cells + sign)[index] == cells[index] }
-  prove every column in at + 1..to { lengthens_blank(line, column) }
 }
 
 pub proof fn spells_past_spaces(cells: [Cell], line: [Char], from: Int, at: Int, to: Int) {

@@ -16,9 +16,6 @@ fn unsupported_runs(chars: [Char], line: Int) -> List<Extract> {
 
   var runs = List<Extract>(), from = 0
   while from < chars.size {
-    invariant 0 <= from <= chars.size
-    invariant every run in runs { run.line == line and 0 <= run.from < run.to <= from }
-
     var to = from
     while to < chars.size and not is_supported(chars[to]) { to += 1 }
     if to > from { runs.push(Extract { line, from, to }) }
@@ -61,21 +58,13 @@ pub fn find_flags(text: Str) -> List<Flag> {
   lines = lines_of(text)
   var found = Map<Text, List<Extract>>()
   for line, chars in lines {
-    invariant are_all_unsupported(found, lines)
     invariant every done in 0..line {
       every column, char in lines[done] { is_supported(char) or is_found(found, done, column) }
     }
 
-    spec before = found
     runs = unsupported_runs(chars, line)
     for at, run in runs {
       invariant are_all_unsupported(found, lines)
-      invariant every done: Int {
-        every column: Int {
-          if is_found(before, done, column) { is_found(found, done, column) }
-        }
-      }
-
       invariant every done in runs[..at] {
         every column in done.from..done.to { is_found(found, line, column) }
       }

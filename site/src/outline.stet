@@ -57,6 +57,7 @@ pub fn read_outline(text: Str) -> List<Paragraph> {
   var paragraphs = List<Paragraph>(), nesting = Nesting {}, follows_gap = false
   lines = lines_of(text)
   for line, chars in lines {
+    // No line so far has been lost.
     invariant are_paragraphs_of(paragraphs, lines[..line])
     invariant if paragraphs.last()?.kind == :heading { nesting.open.is_empty() }
 

@@ -72,6 +72,7 @@ pub fn sheet_text(layout: Layout, index: Int, format: Format) -> Text {
   lines = layout.embossed(index)
   var text = ""
   for at, line in lines {
+    // The text so far has just the lines so far.
     invariant has_lines(text, lines[..at], format) and not text.bytes.has('\u{c}')
 
     words = line_text(line, format)

@@ -58,13 +58,6 @@ pub proof fn every_digit_is_read(text: Str, paper: Paper) {
     lines = lines_of(text)
     cells_were_typed(layout.rows, lines)
     characters_have_cells(layout.rows, lines)
-    prove every line, chars in lines {
-      every column, char in chars {
-        if char is '0'..='9' {
-          column >= words_start(chars) and not lengthens_blank(chars, column)
-        }
-      }
-    }
 
     prove every index, row in layout.rows {
       every at, cell in row.cells {
@@ -87,9 +80,8 @@ proof fn digit_cell_is_read(layout: Layout, index: Int, at: Int, digit: Char) {
 
   claim is_digit_read(layout.rows, layout.rows[index].line, cell.column)
 
-  prove feels_like_digit(cell.pattern) by { cases Int(digit) - Int('0') }
+  prove feels_like_digit(cell.pattern)
   reading_on.each_row_reads_rightly(cells_in(layout.rows), index)
-  prove is_digit_to_pupil(layout.rows, index, at)
 }
 
 spec fn has_full_cell(rows: [Row], line: Int, column: Int) -> Bool {

@@ -89,10 +89,7 @@ pub proof fn reads_as_unbroken(row: [Cell], indent: Int, paragraph: [Cell], from
       == reader_is_in_number(paragraph, from + at - indent)
   }
 
-  if size > 0 {
-    reads_as_unbroken(row, indent, paragraph, from, size - 1)
-    prove row[indent] == paragraph[from] and row[indent + size - 1] == paragraph[from + size - 1]
-  }
+  if size > 0 { reads_as_unbroken(row, indent, paragraph, from, size - 1) }
 }
 
 pub proof fn reading_starts_afresh(above: [List<Cell>], below: [List<Cell>]) {
@@ -100,10 +97,7 @@ pub proof fn reading_starts_afresh(above: [List<Cell>], below: [List<Cell>]) {
   claim carry_number_over(above + below) == carry_number_over(below)
   claim read_on_rightly(above + below) == read_on_rightly(below)
 
-  if below.size > 0 {
-    reading_starts_afresh(above, below[..below.size - 1])
-    prove (above + below)[..above.size + below.size - 1] == above + below[..below.size - 1]
-  }
+  if below.size > 0 { reading_starts_afresh(above, below[..below.size - 1]) }
 }
 
 pub proof fn each_row_reads_rightly(rows: [List<Cell>], index: Int) {
