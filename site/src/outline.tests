@@ -90,3 +90,8 @@ test "a heading overrules a wrong guess" {
   expect shape("B. Pick.\n(a)\nA.\nB.\nC. Match.") == "01222"
   expect shape("B. Pick.\n(a)\nA.\nB.\n# Next\nC. Match.") == "0122H0"
 }
+
+test "the guesses that README.md warns of, after Exercise H and after a bullet" {
+  expect shape("Exercise G\nI.\nExercise H\nI.") == "0100"
+  expect shape("1. Pick.\n- a hint\nA. x\nB. x") == "0100"
+}
