@@ -25,7 +25,7 @@ pub spec fn cells_of_line(rows: [Row], line: Int) -> [Cell] {
   rows.flat_map(row => if row.line == line { typed_cells(row.cells) } else { [] })
 }
 
-// Whether the rows have all that was typed, in order, and nothing else.
+// Whether the rows have all that was typed, in order, and no other character.
 pub spec fn spell_out(rows: [Row], lines: [List<Char>]) -> Bool {
   (every row in rows { 0 <= row.line < lines.size })
     and (every at in 1..rows.size { rows[at - 1].line <= rows[at].line })

@@ -62,6 +62,7 @@ pub spec fn ends_in_dot_five(row: [Cell]) -> Bool {
   row.size > 0 and row[row.size - 1].pattern == '⠐'
 }
 
+// No word stops partway through such a mark.
 pub spec fn has_whole_words(row: [Cell]) -> Bool {
   opaque
 
