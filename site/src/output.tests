@@ -127,3 +127,22 @@ test "an (i) after (h) is a letter, and capitals can label both exercises and op
   expect indents("1. x / (g) x / (h) x / (i) x / (j) x") == "0 2 2 2 2"
   expect indents("A. Pick. / 1. x / A. x / B. x / 2. x / B. Match. / 1. x") == "0 2 4 4 2 0 2"
 }
+
+test "a question keeps options that are typed two to a line" {
+  typed = "Name / Class / Date / 1. Who? / (A) a crow (B) a fox / (C) a cat (D) a hen / 2. Why?"
+  expect indents(typed, height: 5) == "2 2 2 | 0 2 2 0"
+  expect indents("1. x / (e) x (f) x / (g) x (h) x / (i) x (j) x / (k) x") == "0 2 2 2 2"
+}
+
+test "a question keeps options that are names with initials" {
+  first = each("A. Nehru / B. M. K. Gandhi", "A. M. K. Gandhi / B. Nehru")
+  expect indents("Name / Class / 1. Who? / {first} / C. Bose / 2. Why?", height: 5)
+    == "2 2 | 0 2 2 2 0"
+}
+
+test "a first part that's typed on its exercise's line still begins the list" {
+  expect indents("1. (a) Who? / (i) x / (ii) x / (b) Why? / (i) x / (ii) x / 2. x", height: 5)
+    == "0 4 4 | 2 4 4 0"
+  expect indents("Name / Class / Date / Q1. (A) Pick. / x / (B) Match. / Q2. x", height: 5)
+    == "2 2 2 | 0 4 2 0"
+}
