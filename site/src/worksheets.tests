@@ -26,7 +26,18 @@ table Marks | before: Str | after: Str | exercise: Str | question: Str | bullet:
 const romans = "i ii iii iv v vi vii viii ix x xi xii".words().list().map(word => "{word}")
 
 // A list, and how many of its items have been typed.
-data Numbering { counting: Counting, marks: Marks, items: Int = 1 }
+data Numbering {
+  counting: Counting,
+  marks: Marks,
+  items: Int = 1,
+  // The first of its items on the line that has its last.
+  first_on_line: Int = 1,
+  // Whether its items are people's names, which begin with initials.
+  has_names: Bool = false,
+}
+
+// Whether the next letter after this item's could be meant to carry the list on.
+fn Numbering.is_at(self, item: Int) -> Bool { @items == item or @first_on_line == item }
 
 fn Numbering.label(self) -> Text {
   capital = "{Char(u8(Int('A') + @items - 1))}"
@@ -42,7 +53,7 @@ fn Numbering.label(self) -> Text {
     :capital_romans => romans[@items - 1].upper_ascii()
   }
 
-  "{@marks.before}{name}{@marks.after}"
+  "{@marks.before}{name}{@marks.after}{if @has_names { " M. K." } else { "" }}"
 }
 
 // Whether each of these is an exercise inside the one before, and none is a part.
@@ -60,7 +71,7 @@ fn can_nest(inner: Numbering, lists: [Numbering]) -> Bool {
   last = lists.last() else return true
   if lists[0].counting == :bullets { return false }
   alike = lists.filter(list => list.counting == inner.counting)
-  at_h = lists.filter(list => list.items == 8).map(list => list.counting)
+  at_h = lists.filter(list => list.is_at(8)).map(list => list.counting)
   is_exercise = are_all_exercises(lists + [inner])
   match inner.counting {
     :exercises | :lettered_exercises => false
@@ -78,25 +89,36 @@ fn can_nest(inner: Numbering, lists: [Numbering]) -> Bool {
 fn can_go_on(lists: [Numbering], level: Int) -> Bool {
   list = lists[level]
   is_next_option = list.counting == :capitals
-    and lists[level + 1..].any(inner => inner.counting == :capitals and inner.items == list.items)
+    and lists[level + 1..].any(inner => inner.counting == :capitals and inner.is_at(list.items))
   list.items < romans.size and not is_next_option
 }
 
 type Levels = Int where 0 <= it <= 7
 type Items = Int where 1 <= it <= 4
 type Unlabelled = words | empty_line | heading
-type Step = begin_list(Counting, Marks) | go_on(levels_out: Levels, items: Items) | add(Unlabelled)
+
+type Step =
+  | begin_list(Counting, Marks)
+  | begin_on_same_line(Counting, Marks)
+  | begin_names(is_spaced_out: Bool)
+  | go_on(levels_out: Levels, items: Items)
+  | go_on_same_line
+  | add(Unlabelled)
 
 // A typed line, and what it's meant to be. An empty one has no kind.
 data Item { label: Text, kind: Kind? }
 
-type Worksheet { typed: List<Item> = [], lists: List<Numbering> = [] }
+type Worksheet { typed: List<Item> = [], lists: List<Numbering> = [], ends_in_label: Bool = false }
 
 fn worksheet(steps: [Step]) -> List<Item> {
   var sheet = Worksheet {}
   for step in steps {
     match step {
       :begin_list(counting, marks) => sheet.begin_list(Numbering { counting, marks })
+      :begin_on_same_line(counting, marks) =>
+        sheet.begin_on_same_line(Numbering { counting, marks })
+      :begin_names(is_spaced_out) => sheet.begin_names(is_spaced_out)
+      :go_on_same_line => sheet.go_on_same_line()
       :go_on(levels_out, items) => sheet.go_on(max(sheet.lists.size - 1 - levels_out, 0), items)
       :add(line) => sheet.add(line)
     }
@@ -119,11 +141,39 @@ fn Worksheet.begin_list(edit self, list: Numbering) {
   @add_item()
 }
 
+// As in "1. (a)". Only a letter or a number can begin there, and only straight after a label.
+fn Worksheet.begin_on_same_line(edit self, list: Numbering) {
+  outer = @lists.last() else return
+  is_alone = @ends_in_label and outer.first_on_line == outer.items and not outer.has_names
+  if not is_alone or outer.counting == :bullets or list.counting is :questions | :bullets { return }
+  if not can_nest(list, @lists) { return }
+  @lists.push(list)
+  @typed[@typed.size - 1].label.add(" {list.label()}")
+}
+
+// As in "A. M. K. Gandhi". It takes a second option to show that the first isn't a sentence.
+fn Worksheet.begin_names(edit self, is_spaced_out: Bool) {
+  if @lists.last()?.counting is not some(:questions | :numbers | :letters | :romans) { return }
+  @begin_list(Numbering { counting: :capitals, marks: :full_stop, has_names: true })
+  if is_spaced_out { @add(:empty_line) }
+  @go_on(@lists.size - 1, 1)
+}
+
+// As in "(a) crow (b) crow".
+fn Worksheet.go_on_same_line(edit self) {
+  if not @ends_in_label { return }
+  edit list = @lists[@lists.size - 1]
+  if list.counting is not :letters | :capitals or list.items == romans.size { return }
+  list.items += 1
+  @typed[@typed.size - 1].label.add(" crow {list.label()}")
+}
+
 fn Worksheet.go_on(edit self, level: Int, items: Int) {
   for _ in 0..items {
     if @lists.is_empty() or not can_go_on(@lists, level) { return }
     @lists.truncate(level + 1)
     @lists[level].items += 1
+    @lists[level].first_on_line = @lists[level].items
     @add_item()
   }
 }
@@ -131,9 +181,11 @@ fn Worksheet.go_on(edit self, level: Int, items: Int) {
 fn Worksheet.add_item(edit self) {
   level = @lists.size - 1
   @typed.push(Item { label: @lists[level].label(), kind: :exercise(level) })
+  @ends_in_label = true
 }
 
 fn Worksheet.add(edit self, line: Unlabelled) {
+  @ends_in_label = false
   follows_gap = @typed.last()?.kind is none
   if line == :heading or (line == :words and follows_gap) { @lists.clear() }
   @typed.push(match line {
@@ -204,12 +256,16 @@ test "a question and its options that fit on a sheet are on one" (
 fn long_worksheet(seed: Int) -> List<Item> {
   var dice = random.new(seed), steps = List<Step>()
   for _ in 0..100 {
-    steps.push(match dice.below(40) {
+    steps.push(match dice.below(50) {
       0 => :add(:heading)
       1..=3 => :add(:empty_line)
       4..=6 => :add(:words)
       7..=10 => :go_on(dice.below(8), dice.below(4) + 1)
       11..=18 => :go_on(dice.below(2), dice.below(4) + 1)
+      19..=23 => :go_on_same_line
+      24 => :begin_names(dice.below(2) == 0)
+      25..=28 =>
+        :begin_on_same_line(Counting.all[dice.below(Counting.all.size)], Marks.all[dice.below(3)])
       else => :begin_list(Counting.all[dice.below(Counting.all.size)], Marks.all[dice.below(3)])
     })
   }
@@ -229,6 +285,10 @@ test "the long worksheets have every sort of line, at every depth" {
     "Exercise 2", "Ex. B", "II.", "J.", "Q2", "10.", "(j)", "(x)", "•", "#", "A", "I", "",
   ] {
     expect items.any(item => item.label == label)
+  }
+
+  for shared in [". (a)", ") (i)", "(A) crow (B)", "crow h.", "C. M. K."] {
+    expect items.any(item => item.label.contains(shared))
   }
 
   expect items.any(item => item.kind == :exercise(7))
