@@ -2,7 +2,8 @@
 
 // Down to `number`, a label goes inside any that's listed before it here. The rest go inside those,
 // in an order that depends on what's typed. An `inner_number` labels a part, and a `choice` is a
-// capital that labels an answer to pick. Only a label's place in the outline can show those two.
+// capital that labels an answer to pick. Only a label's place in the outline can show those two, or
+// whether the `initial` that begins "B. M. K. Gandhi" is a choice or no label at all.
 pub type Style =
   | exercise
   | capital_roman
@@ -14,42 +15,96 @@ pub type Style =
   | small
   | small_roman
   | bullet
+  | initial
 
 // As in "1.", "1)" and "(1)".
 pub type Brackets = neither | closing | both
 
-pub data Label { style: Style, name: Text, brackets: Brackets = :neither }
+pub data Label {
+  style: Style,
+  name: Text,
+  brackets: Brackets = :neither,
+  // How far the line takes a list of letters, as "(a) hot (b) cold" takes it to "b".
+  last_name: Text,
+}
+
+// Whether `later` can be the next in this label's list. That may go across the line, or down from
+// its start.
+pub fn Label.leads_to(self, later: Label) -> Bool {
+  is_next_letter(@name, later.name) or is_next_letter(@last_name, later.name)
+}
+
+fn is_next_letter(earlier: Str, later: Str) -> Bool {
+  [before] = earlier.bytes else return false
+  [after] = later.bytes else return false
+  Int(after) == Int(before) + 1
+}
 
 const letters = ascii_set_where(byte => byte is 'a'..='z' | 'A'..='Z')
 const digits = ascii_set("0123456789")
 const dots_and_spaces = ascii_set(". ")
+const label_endings = ascii_set(".:) ")
 
-// `line` has no spaces at its start, and only plain ones elsewhere.
-pub fn label_of(line: Str) -> Label? {
+// The label that a line begins with, and then any that begin lists straight after it, as in
+// "1. (a)". `line` has no spaces at its start, and only plain ones elsewhere.
+pub fn labels_of(line: Str) -> List<Label> {
   (first_word, _) = line.cut(' ')
-  if first_word is "-" | "*" | "•" { return Label { style: :bullet, name: first_word } }
-  if worded_label(line) is some(label) { label } else { short_label(line) }
+  if first_word is "-" | "*" | "•" { return [label_named(first_word, :bullet)] }
+
+  (first, after_first) = worded_label(line) else short_label(line) else return []
+  var labels: List<Label> = [first], words = after_first
+  while first.style != :initial and short_label(words) is some((inner, after)) {
+    if inner.style == :initial or inner.name is not "1" | "a" | "i" | "A" | "I" { break }
+    labels.push(inner)
+    words = after
+  }
+
+  labels.map(label => Label { ..label, last_name: last_name_in(words, label) })
 }
 
-// Such as "Exercise B" or "Q.4".
-fn worded_label(line: Str) -> Label? {
+fn last_name_in(words: Str, label: Label) -> Text {
+  var name = label.name, follows_label = true
+  for word in words.words() {
+    // The "C." of "B. C. V. Raman" isn't the next option.
+    if follows_label and is_initial(word) { continue }
+    follows_label = false
+    (later, _) = short_label(word) else continue
+    if later.brackets == label.brackets and is_next_letter(name, later.name) {
+      name = later.name
+      follows_label = true
+    }
+  }
+
+  name
+}
+
+fn label_named(name: Str, style: Style, brackets: Brackets = :neither) -> Label {
+  Label { style, name, brackets, last_name: name }
+}
+
+// Such as "Exercise B" or "Q.4", and the words after it.
+fn worded_label(line: Str) -> (Label, Str)? {
   word = leading_name(line)
-  name = leading_name(line[line.skip(word.size, dots_and_spaces)..])
+  rest = line[line.skip(word.size, dots_and_spaces)..]
+  name = leading_name(rest)
+  words = rest[rest.skip(name.size, label_endings)..]
   match (word.lower_ascii(), try style_of(name)) {
-    ("exercise" | "ex", :number | :capital | :capital_roman) => Label { style: :exercise, name }
-    ("question" | "q", :number) => Label { style: :question, name }
+    ("exercise" | "ex", :number | :capital | :capital_roman) =>
+      (label_named(name, :exercise), words)
+    ("question" | "q", :number) => (label_named(name, :question), words)
     else => none
   }
 }
 
-// Such as "4.", "b)" or "(iv)".
-fn short_label(line: Str) -> Label? {
+// Such as "4.", "b)" or "(iv)", and the words after it.
+fn short_label(line: Str) -> (Label, Str)? {
   bare = line.strip_prefix("(") else line
   name = leading_name(bare)
   style = try style_of(name)
   rest = bare[name.size..]
-  if rest.starts_with(")") {
-    return Label { style, name, brackets: if line.starts_with("(") { :both } else { :closing } }
+  if rest.strip_prefix(")") is some(words) {
+    brackets: Brackets = if line.starts_with("(") { :both } else { :closing }
+    return (label_named(name, style, brackets: brackets), words.trim())
   }
 
   // A full stop also turns up in "2.5 litres", "e.g." and "M. K. Gandhi".
@@ -57,10 +112,12 @@ fn short_label(line: Str) -> Label? {
   is_label = if style == :number {
     after.skip(0, digits) == 0
   } else {
-    after.is_empty() or (after.starts_with(" ") and not (style == :capital and is_initial(after)))
+    after.is_empty() or after.starts_with(" ")
   }
 
-  if is_label { Label { style, name } } else { none }
+  if not is_label { return none }
+  is_doubtful = style == :capital and is_initial(after)
+  (label_named(name, if is_doubtful { :initial } else { style }), after.trim())
 }
 
 fn is_initial(text: Str) -> Bool { text.trim().bytes is ['A'..='Z', '.', ..] }

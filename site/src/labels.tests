@@ -1,4 +1,4 @@
-fn style(line: Str) -> Style? { label_of(line)?.style }
+fn style(line: Str) -> Style? { labels_of(line).first()?.style }
 
 test "the usual labels are recognised" {
   expect style(each("1. Go", "12) Go", "(3) Go", "4.Go", "5.")) == :number
@@ -13,7 +13,24 @@ test "the usual labels are recognised" {
 
 test "a sentence that only starts like a label has none" {
   expect style(each("2.5 litres", "1947. A year", "3 crows", "e.g. go", "A crow", "I go")) is none
-  expect style(each("M. K. Gandhi", "Exercise a lot", "Question it", "Dr. Rao", "-5")) is none
+  expect style(each("Exercise a lot", "Question it", "Dr. Rao", "-5")) is none
 }
 
-test "any line can be tried" (line: Text) { _ = label_of(line) }
+test "a capital before an initial is left for the outline to settle" {
+  expect labels_of("M. K. Gandhi").map(label => label.style) == [:initial]
+}
+
+fn names(line: Str) -> Text {
+  labels_of(line).map(label => "{label.name}-{label.last_name}").join(" ")
+}
+
+test "a line may begin inner lists, and take lists of letters on" {
+  expect names(each("1. (a) (i) Go", "1.(a)(i)Go", "Q.1: a) i. Go")) == "1-1 a-a i-i"
+  expect names("1. (a) hot (b) low (c)up") == "1-1 a-c"
+  expect names("(A) (i) only (B) (ii) only") == "A-B i-i"
+  expect names(each("A. Nehru B. C. V. Raman", "A. Vitamin C. B. Iron")) == "A-B"
+  expect names(each("(a) hot (c) low", "(a) hot b. low")) == "a-a"
+  expect names(each("1. Pick (a) or (b).", "1. (b)", "1. A. R. Rahman")) == "1-1"
+}
+
+test "any line can be tried" (line: Text) { _ = labels_of(line) }

@@ -1,6 +1,6 @@
 // Works out what each typed line is: a heading, a paragraph of prose, or part of an exercise.
 import ./cells { text_of }
-import ./labels { Brackets, Label, Style, label_of }
+import ./labels { Brackets, Label, Style, labels_of }
 import ./signs { is_space }
 
 // An exercise begins at depth 0, and takes in the deeper paragraphs that follow it. So does each of
@@ -63,7 +63,7 @@ pub fn read_outline(text: Str) -> List<Paragraph> {
 
     start = words_start(chars)
     if start < chars.size {
-      kind = nesting.place(chars, start, follows_gap)
+      kind = nesting.place(chars, start, follows_gap, lines[line + 1..])
       paragraphs.push(Paragraph { line, chars, start, kind })
     }
 
@@ -83,8 +83,10 @@ pub fn words_start(chars: [Char]) -> Int {
   if is_number_sign { start - 1 } else { start }
 }
 
-pub fn label_at(chars: [Char], start: Int) -> Label? {
-  label_of(text_of(chars[start..].map(char => if is_space(char) { ' ' } else { char })))
+fn is_heading(chars: [Char], start: Int) -> Bool { chars[..start].has('#') }
+
+pub fn labels_at(chars: [Char], start: Int) -> List<Label> {
+  labels_of(text_of(chars[start..].map(char => if is_space(char) { ' ' } else { char })))
 }
 
 type Nesting {
@@ -94,22 +96,53 @@ type Nesting {
   inner_brackets: Set<Brackets> = Set(),
 }
 
-fn Nesting.place(edit self, chars: [Char], start: Int, follows_gap: Bool) -> Kind {
+fn Nesting.place(
+  edit self,
+  chars: [Char],
+  start: Int,
+  follows_gap: Bool,
+  below: [List<Char>],
+) -> Kind {
   claim if result == :heading { @open.is_empty() }
   claim if old @open.is_empty() { result.depth() == 0 }
 
-  if chars[..start].has('#') {
+  if is_heading(chars, start) {
     @open.clear()
     return :heading
   }
 
-  if label_at(chars, start) is some(label) {
-    @enter(Label { ..label, style: @style_here(label) })
-    return :exercise(@open.size - 1)
+  labels = labels_at(chars, start)
+  if labels.first() is some(label) and (label.style != :initial or @is_option(label, below)) {
+    @enter(@as_read_here(label))
+    depth = @open.size - 1
+    for later in labels[1..] {
+      inner = @as_read_here(later)
+      if @depth_of(inner) < @open.size { break }
+      @enter(inner)
+    }
+
+    return :exercise(depth)
   }
 
   if follows_gap { @open.clear() }
   if @open.is_empty() { :prose } else { :exercise(@open.size) }
+}
+
+// "B. M. K. Gandhi" is an option if it carries on a list of them. "A. M. K. Gandhi" is one if the
+// next line does.
+fn Nesting.is_option(self, initial: Label, below: [List<Char>]) -> Bool {
+  if initial.name != "A" {
+    return @open.any(outer => outer.style == :choice and is_carried_on(outer, initial))
+  }
+
+  next = below.first_where(chars => words_start(chars) < chars.size) else return false
+  start = words_start(next)
+  second = labels_at(next, start).first() else return false
+  @is_under_question() and not is_heading(next, start) and is_carried_on(initial, second)
+}
+
+fn Nesting.as_read_here(self, label: Label) -> Label {
+  Label { ..label, style: @style_here(label) }
 }
 
 fn Nesting.enter(edit self, label: Label) {
@@ -137,7 +170,7 @@ fn Nesting.find_written(self, style: Style, brackets: Brackets) -> Int? {
 }
 
 fn Nesting.find_letter_before(self, label: Label) -> Int? {
-  @open.find_last_where(earlier => is_next_letter(earlier, label))
+  @open.find_last_where(earlier => earlier.leads_to(label))
 }
 
 // The depth just inside the last open label that has none of these styles.
@@ -149,10 +182,10 @@ fn Nesting.depth_outside(self, styles: [Style]) -> Int {
 fn Nesting.style_here(self, label: Label) -> Style {
   if label.style == :number and @is_inner_number(label) { return :inner_number }
   if label.style is :exercise | :question | :number | :bullet { return label.style }
-  if label.name == "A" and @is_under_question() { return :choice }
+  if label.style == :initial or (label.name == "A" and @is_under_question()) { return :choice }
 
   // "(j)" follows the letter "(i)", even if the Roman numeral "(i)" has come since.
-  follows_letter = @open.any(outer => outer.style == :small and is_next_letter(outer, label))
+  follows_letter = @open.any(outer => outer.style == :small and outer.leads_to(label))
   if label.style == :small and follows_letter { return :small }
   if @find_letter_before(label) is some(depth) { @open[depth].style } else { label.style }
 }
@@ -172,8 +205,6 @@ fn Nesting.is_under_question(self) -> Bool {
     or @open.any(outer => outer.style is :small | :small_roman)
 }
 
-fn is_next_letter(earlier: Label, later: Label) -> Bool {
-  [before] = earlier.name.bytes else return false
-  [after] = later.name.bytes else return false
-  Int(after) == Int(before) + 1
+fn is_carried_on(earlier: Label, later: Label) -> Bool {
+  earlier.leads_to(later) and earlier.brackets == later.brackets
 }

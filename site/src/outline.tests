@@ -95,3 +95,17 @@ test "the guesses that README.md warns of, after Exercise H and after a bullet" 
   expect shape("Exercise G\nI.\nExercise H\nI.") == "0100"
   expect shape("1. Pick.\n- a hint\nA. x\nB. x") == "0100"
 }
+
+test "a sentence that begins with initials isn't an option" {
+  expect shape("M. K. Gandhi\n1. Read.\n\nA. P. J. Kalam\n(a) Who?") == "P0P0"
+  expect shape("A. Read.\n1. x\nA. P. J. Kalam\n(a) Who?\nB. Match.") == "01220"
+  expect shape("A. Read.\nB. R. Ambedkar\nB. Match.") == "010"
+  expect shape("1. x\n\nA. P. J. Kalam\n# B. Match") == "0PH"
+}
+
+test "options on shared lines may go across or down, and may name each other" {
+  expect shape("1.\n(A) x (C) x\n(B) x (D) x\n2.") == "0110"
+  expect shape("1.\n(A) Both (B) and (C)\n(B) x\n(C) x\n2.") == "01110"
+  expect shape("1.\n(i)\n(ii)\n(A) (i) only\n(B) (ii) only\n2.") == "011220"
+  expect shape("B. Pick.\n1.\nA. x B. x C. x D. x\nC. Match.") == "0120"
+}

@@ -2,7 +2,7 @@
 // always save paper, so each idea is tried by breaking the handout into sheets again.
 import ./braille { translate }
 import ./layout { Layout, Row, margins_of, rows_of }
-import ./outline { Extract, Kind, Paragraph, label_at }
+import ./outline { Extract, Kind, Paragraph, labels_at }
 import ./paging { paginate }
 import ./paper { Width }
 import ./signs { is_space }
@@ -77,8 +77,8 @@ fn small_trims(paragraph: Paragraph, margins: Margins, width: Width) -> List<Tri
     cells = size - cell_count(shorter)
     if cells * 3 > size or rows > most_rows_in_a_trim { break }
 
-    // With another label, the line would have other margins, and might be in another exercise.
-    if label_at(shorter.chars, shorter.start) != label_at(paragraph.chars, paragraph.start) {
+    // With other labels, this line and those below might have other margins, or other exercises.
+    if labels_at(shorter.chars, shorter.start) != labels_at(paragraph.chars, paragraph.start) {
       break
     }
 

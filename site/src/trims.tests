@@ -172,3 +172,8 @@ test "a saving holds where a cut would unmake a label, or make one" {
     }
   }
 }
+
+// Without its "(B)", the "(C)" below would be read as a section.
+test "a trim doesn't cut an option's label from a line that it shares" {
+  expect savings(["1. Who?", "(A) a big crow (B)", "(C) x", "2. x", "3. x"]).is_empty()
+}
