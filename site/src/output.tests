@@ -146,3 +146,18 @@ test "a first part that's typed on its exercise's line still begins the list" {
   expect indents("Name / Class / Date / Q1. (A) Pick. / x / (B) Match. / Q2. x", height: 5)
     == "2 2 2 | 0 4 2 0"
 }
+
+test "a section after options that are written another way keeps its questions" {
+  typed = "B. Pick. / 1. x / (A) yes / (B) no / C. Match. / 1. x / 2. x"
+  expect indents(typed, height: 5) == "0 2 4 4 | 0 2 2"
+}
+
+test "a question keeps its options after a bullet" {
+  typed = "Name / Class / 1. Pick. / - a hint / A. yes / B. no / 2. x"
+  expect indents(typed, height: 5) == "2 2 | 0 2 2 2 0"
+}
+
+test "Exercise H keeps its sections I. and II." {
+  typed = "Name / Class / Date / Roll / Exercise H / I. Pick. / II. Match."
+  expect indents(typed, height: 5) == "2 2 2 2 | 0 2 2"
+}
