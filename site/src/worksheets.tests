@@ -71,25 +71,26 @@ fn can_nest(inner: Numbering, lists: [Numbering]) -> Bool {
   last = lists.last() else return true
   if lists[0].counting == :bullets { return false }
   alike = lists.filter(list => list.counting == inner.counting)
-  at_h = lists.filter(list => list.is_at(8)).map(list => list.counting)
   is_exercise = are_all_exercises(lists + [inner])
   match inner.counting {
     :exercises | :lettered_exercises => false
-    :capital_romans => is_exercise and not at_h.has(:lettered_exercises)
-    :questions => is_exercise
+    :capital_romans | :questions => is_exercise
     :capitals => is_exercise or last.counting is :questions | :numbers | :letters | :romans
     :numbers if inner.marks == :full_stop => is_exercise
     :numbers => alike.all(list => list.marks != inner.marks)
-    :romans => alike.is_empty() and not at_h.has(:letters)
+    :romans =>
+      alike.is_empty() and not lists.any(list => list.counting == :letters and list.is_at(8))
     :letters | :bullets => alike.is_empty()
   }
 }
 
-// README.md says that a section "C." just after the options "(A)" and "(B)" is read as an option.
+// README.md says that a section "C." just after the options "A." and "B." is read as an option.
 fn can_go_on(lists: [Numbering], level: Int) -> Bool {
   list = lists[level]
   is_next_option = list.counting == :capitals
-    and lists[level + 1..].any(inner => inner.counting == :capitals and inner.is_at(list.items))
+    and lists[level + 1..].any(
+      inner => inner.counting == :capitals and inner.marks == list.marks and inner.is_at(list.items)
+    )
   list.items < romans.size and not is_next_option
 }
 
@@ -132,10 +133,6 @@ fn Worksheet.begin_list(edit self, list: Numbering) {
   ends_bullets = @lists.last()?.counting == :bullets and list.counting != :numbers
   level = @lists.size - (if ends_bullets { 1 } else { 0 })
   if not can_nest(list, @lists[..level]) { return }
-
-  // Options go inside a numbered line only if no other label comes between.
-  is_numbered = @lists[..level].last()?.counting is some(:questions | :numbers)
-  if ends_bullets and list.counting == :capitals and is_numbered { return }
   @lists.truncate(level)
   @lists.push(list)
   @add_item()
