@@ -169,8 +169,11 @@ fn Nesting.find_written(self, style: Style, brackets: Brackets) -> Int? {
   @open.find_where(outer => outer.style == style and outer.brackets == brackets)
 }
 
+// Of the lists that a letter could carry on, one that's written the same way comes first. A bare
+// letter never carries on from "Exercise H".
 fn Nesting.find_letter_before(self, label: Label) -> Int? {
-  @open.find_last_where(earlier => earlier.leads_to(label))
+  @open.find_last_where(earlier => earlier.style != :exercise and is_carried_on(earlier, label))
+    else @open.find_last_where(earlier => earlier.style != :exercise and earlier.leads_to(label))
 }
 
 // The depth just inside the last open label that has none of these styles.
@@ -201,7 +204,8 @@ fn Nesting.is_inner_number(self, number: Label) -> Bool {
 }
 
 fn Nesting.is_under_question(self) -> Bool {
-  @open.last()?.style is some(:question | :number | :inner_number)
+  @open.last_where(outer => outer.style != :bullet)?.style
+      is some(:question | :number | :inner_number)
     or @open.any(outer => outer.style is :small | :small_roman)
 }
 

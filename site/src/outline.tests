@@ -91,9 +91,13 @@ test "a heading overrules a wrong guess" {
   expect shape("B. Pick.\n(a)\nA.\nB.\n# Next\nC. Match.") == "0122H0"
 }
 
-test "the guesses that README.md warns of, after Exercise H and after a bullet" {
-  expect shape("Exercise G\nI.\nExercise H\nI.") == "0100"
-  expect shape("1. Pick.\n- a hint\nA. x\nB. x") == "0100"
+test "a capital goes inside Exercise H, and inside a question that has a bullet" {
+  expect shape("Exercise G\nI.\nExercise H\nI.") == "0101"
+  expect shape("1. Pick.\n- a hint\nA. x\nB. x") == "0111"
+}
+
+test "a letter carries on a list that's written another way, if there's no other" {
+  expect shape("A. Pick.\n1.\n(A)\n(B)\nC.\nB. Match.") == "012220"
 }
 
 test "a sentence that begins with initials isn't an option" {
