@@ -41,3 +41,11 @@ test "a character gets a placeholder exactly when it's unsupported" (line: List<
   held = spell(line).filter(cell => cell.pattern == '⠿').map(cell => line[cell.column])
   expect held == line.filter(char => not signs.is_supported(char))
 }
+
+test "a quotation isn't closed by a plural's apostrophe" {
+  expect spelled_out(each("'the bees' hive?' i", "‘the bees’ hive?’ i")) == "⠠⠦⠞⠓⠑ ⠃⠑⠑⠎⠄ ⠓⠊⠧⠑⠦⠠⠴ ⠊"
+}
+
+test "a quotation that began on an earlier line is closed" {
+  expect spelled_out("and sit.’") == "⠁⠝⠙ ⠎⠊⠞⠲⠠⠴"
+}
