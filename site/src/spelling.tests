@@ -49,3 +49,40 @@ test "a quotation isn't closed by a plural's apostrophe" {
 test "a quotation that began on an earlier line is closed" {
   expect spelled_out("and sit.’") == "⠁⠝⠙ ⠎⠊⠞⠲⠠⠴"
 }
+
+table Word | print: Str | dots: Str {
+  plain    | "bee"      | "⠃⠑⠑"
+  singular | "bee’s"    | "⠃⠑⠑⠄⠎"
+  plural   | "bees’"    | "⠃⠑⠑⠎⠄"
+  clipped  | "goin’,"   | "⠛⠕⠊⠝⠄⠂"
+}
+
+table Stop  | print: Str | dots: Str {
+  full_stop | "."        | "⠲"
+  comma     | ","        | "⠂"
+  question  | "?"        | "⠦"
+  cry       | "!"        | "⠖"
+}
+
+// Nothing in print shows where ‘the bees’ hive’ ends, so a quotation with no stop is one word.
+type Phrase = word(Word) | quoted_word | speech(List<Word>, Stop) | speech_in_speech(Word, Stop)
+
+fn Phrase.in_print_and_dots(self) -> (Text, Text) {
+  match self {
+    :word(word) => (word.print, word.dots)
+    :quoted_word => ("‘bee’", "⠠⠦⠃⠑⠑⠠⠴")
+    :speech(words, stop) => (
+      "‘{words.map(word => "{word.print} ").join("")}i{stop.print}’",
+      "⠠⠦{words.map(word => "{word.dots} ").join("")}⠊{stop.dots}⠠⠴",
+    )
+    :speech_in_speech(word, stop) =>
+      ("“‘{word.print} i{stop.print}’”", "⠦⠠⠦{word.dots} ⠊{stop.dots}⠠⠴⠴")
+  }
+}
+
+test "each quotation and apostrophe gets its own sign" (phrases: List<Phrase>, is_curly: Bool) {
+  made = phrases.map(phrase => phrase.in_print_and_dots())
+  curly = made.map(both => both.0).join(" ")
+  straight = curly.replace("‘", "'").replace("’", "'").replace("“", `"`).replace("”", `"`)
+  expect spelled_out(if is_curly { curly } else { straight }) == made.map(both => both.1).join(" ")
+}
