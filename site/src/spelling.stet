@@ -122,6 +122,25 @@ fn is_closed_later(line: [Char], column: Int) -> Bool {
   false
 }
 
+// No apostrophe comes between a stop and the end of a word.
+fn must_close_single(line: [Char], column: Int) -> Bool {
+  if line[column] is not '\'' | '’' { return false }
+  after = line[column..].first_where(char => char is not '"' | '\'' | '”' | '’') else ' '
+  char_at(line, column - 1) is '.' | ',' | '?' | '!' | '…'
+    and (is_space(after) or after is ')' | ']')
+}
+
+// Whether the open quotation goes on past this column, as it does past the apostrophe in
+// ‘Where are the girls’ bags?’
+fn must_close_later(line: [Char], column: Int) -> Bool {
+  for later in column + 1..line.size {
+    if must_close_single(line, later) { return true }
+    if line[later] == '‘' or (line[later] == '\'' and can_open(line, later)) { return false }
+  }
+
+  false
+}
+
 // A keyboard has one key for both ends of a quotation, but braille has a sign for each.
 type OpenQuotes { in_double: Bool = false, in_single: Bool = false }
 
@@ -134,7 +153,14 @@ fn OpenQuotes.double_sign(edit self, line: [Char], column: Int) -> Text? {
 
 // Gives none for an apostrophe.
 fn OpenQuotes.single_sign(edit self, line: [Char], column: Int) -> Text? {
-  if @in_single and can_close_single(line, column) {
+  // A curly mark may close a quotation that began on an earlier line.
+  closes = if must_close_single(line, column) {
+    @in_single or line[column] == '’'
+  } else {
+    @in_single and can_close_single(line, column) and not must_close_later(line, column)
+  }
+
+  if closes {
     @in_single = false
     return signs.closing_single_quote
   }
