@@ -48,3 +48,8 @@ test "just the listed characters are supported, and only spaces count as spaces"
     == "\t\r \u{a0}\u{2000}\u{2001}\u{2002}\u{2003}\u{2004}\u{2005}"
       + "\u{2006}\u{2007}\u{2008}\u{2009}\u{200a}\u{202f}"
 }
+
+test "a replacement leaves alone a flagged word that has the same character" {
+  expect mended("Water। जल।") == "Water. जल।"
+  expect mended("a\u{200d}b क्\u{200d}ष") == "ab क्\u{200d}ष"
+}
