@@ -53,3 +53,24 @@ test "a replacement leaves alone a flagged word that has the same character" {
   expect mended("Water। जल।") == "Water. जल।"
   expect mended("a\u{200d}b क्\u{200d}ष") == "ab क्\u{200d}ष"
 }
+
+const odd_characters: List<Text> = ["₹", "é", "½", "।", "\u{200d}", "\u{301}", "ज", "🙂"]
+const plain_words: List<Text> = [" ", "\n", "a", "5\r\n# "]
+
+// The text is made of runs of odd characters, and each has plain words after it.
+test "a replacement changes its flag's places, and nothing else" (picks: List<(List<u8>, u8)>) {
+  runs = picks.map(
+    ((odd, plain)) => (
+      odd.first_items(3).map(pick => odd_characters[Int(pick) % odd_characters.size]).join(""),
+      plain_words[Int(plain) % plain_words.size],
+    )
+  )
+  text = runs.map(((odd, plain)) => odd + plain).join("")
+  for flag in find_flags(text) {
+    replacement = flag.replacement() else flag.text
+    expect flag.mend(text)
+      == runs
+        .map(((odd, plain)) => (if odd == flag.text { replacement } else { odd }) + plain)
+        .join("")
+  }
+}
