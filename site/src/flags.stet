@@ -130,8 +130,17 @@ pub fn Flag.replacement(self) -> Text? {
   plain
 }
 
-// `text` is what this flag was found in.
-pub fn Flag.mend(self, text: Str) -> Text { text.replace(@text, @replacement() else return text) }
+// `text` is what this flag was found in. Its characters may be in a longer run too, which stays.
+pub fn Flag.mend(self, text: Str) -> Text {
+  plain = (@replacement() else return text).chars.list()
+  var lines = lines_of(text)
+  for place in reverse @places {
+    chars = lines[place.line]
+    lines[place.line] = chars[..place.from] + plain + chars[place.to..]
+  }
+
+  lines.map(chars => text_of(chars)).join("\n")
+}
 
 fn is_hidden(char: Char) -> Bool { unicode.is_default_ignorable(char) or is_break(char) }
 
