@@ -74,3 +74,14 @@ test "a replacement changes its flag's places, and nothing else" (picks: List<(L
         .join("")
   }
 }
+
+test "every space and control character that's flagged can be seen in the list, and removed" {
+  for char in '\u{0}'..='\u{ffff}' {
+    is_unseen =
+      unicode.category(char) is :space_separator | :line_separator | :paragraph_separator | :control
+    if is_unseen and find_flags("{char}").first() is some(flag) {
+      expect flag.name() == "hidden U+{Int(char).hex(4).upper_ascii()}"
+      expect flag.replacement() == " "
+    }
+  }
+}
