@@ -144,7 +144,10 @@ pub fn Flag.mend(self, text: Str) -> Text {
 
 fn is_hidden(char: Char) -> Bool { unicode.is_default_ignorable(char) or is_break(char) }
 
-fn is_break(char: Char) -> Bool { char < ' ' or char is '\u{2028}' | '\u{2029}' | '\u{3000}' }
+fn is_break(char: Char) -> Bool {
+  is_control = char < ' ' or char is '\u{7f}'..='\u{9f}'
+  is_control or char is '\u{1680}' | '\u{2028}' | '\u{2029}' | '\u{205f}' | '\u{3000}'
+}
 
 fn is_accent(char: Char) -> Bool { char is '\u{300}'..='\u{333}' }
 
