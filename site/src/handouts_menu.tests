@@ -70,3 +70,16 @@ test "typing goes on when the device can't save" {
   tab.type("Handout text", "# Rivers and lakes")
   expect tab.texts(css(".sheet .print")) == ["Rivers and lakes"]
 }
+
+test "undoing a deletion keeps what another tab has typed in its place" {
+  first = tab_with("# Rivers")
+  second = open_tab("/")
+  pick(first, "Delete this one")
+  wait(1s)
+  second.type("Handout text", "# Hills")
+  wait(1s)
+  first.click("Undo")
+  wait(1s)
+  expect second.value("Handout text") == "# Hills"
+  expect titles(first) == ["Rivers", "Hills"]
+}
