@@ -83,3 +83,33 @@ test "undoing a deletion keeps what another tab has typed in its place" {
   expect second.value("Handout text") == "# Hills"
   expect titles(first) == ["Rivers", "Hills"]
 }
+
+type Step = write | start | duplicate | open_last
+
+test "undoing a deletion brings one handout back and changes no other" (steps: List<(Bool, Step)>) {
+  set_time_limit(120s)
+  first = tab_with("# Lakes")
+  pick(first, "New handout")
+  first.type("Handout text", "# Rivers")
+  second = open_tab("/")
+  pick(first, "Delete this one")
+  for at, (is_in_first, step) in steps.first_items(4) {
+    tab = if is_in_first { first } else { second }
+    wait(1s)
+    match step {
+      :write => tab.type("Handout text", "{at}")
+      :start => pick(tab, "New handout")
+      :duplicate => if tab.value("Handout text") != "" { pick(tab, "Duplicate this one") }
+      :open_last => {
+        tab.click("My handouts")
+        tab.click(css("[role=menuitemradio]:last-child"))
+      }
+    }
+  }
+
+  wait(1s)
+  before = titles(first)
+  first.click("Undo")
+  expect first.value("Handout text") == "# Rivers"
+  expect titles(first) == ["Rivers"] + before
+}
