@@ -13,11 +13,12 @@ fn start(text: Text) {
 action delete_handout() {
   overlap if running
 
-  (id, text) = (copy desk.open_id, copy desk.text)
+  text = copy desk.text
   desk.delete_handout()
+
+  // It comes back as a new handout, since another tab may have typed over the old one.
   if await toasts.show_with_button("Deleted “{title_of(text)}”", "Undo") {
-    desk.open(id)
-    desk.write(text)
+    desk.start_handout(text)
   }
 }
 
