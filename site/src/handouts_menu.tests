@@ -86,15 +86,16 @@ test "undoing a deletion keeps what another tab has typed in its place" {
 
 type Step = write | start | duplicate | open_last
 
-test "undoing a deletion brings one handout back and changes no other" (steps: List<(Bool, Step)>) {
+test "undoing a deletion brings one handout back and changes no other" {
   set_time_limit(120s)
+  steps = [each(Step.all), each(Step.all)]
   first = tab_with("# Lakes")
   pick(first, "New handout")
   first.type("Handout text", "# Rivers")
   second = open_tab("/")
   pick(first, "Delete this one")
-  for at, (is_in_first, step) in steps.first_items(4) {
-    tab = if is_in_first { first } else { second }
+  for at, step in steps {
+    tab = if at == 0 { first } else { second }
     wait(1s)
     match step {
       :write => tab.type("Handout text", "{at}")
