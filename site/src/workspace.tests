@@ -13,3 +13,16 @@ test "a phone shows one half at a time, and a line of braille leads back to its 
   tab.click(css("#row-1"))
   expect tab.is_focused("Handout text")
 }
+
+test "deleted text can be brought back after a tablet is turned" {
+  set_time_limit(120s)
+  tab = open_tab("/")
+  tab.resize(1100, 800)
+  typed = tab.value("Handout text")
+  tab.press_in("Handout text", "ctrl+a")
+  tab.press("backspace")
+  expect tab.value("Handout text") == ""
+  tab.resize(800, 1100)
+  tab.press_in("Handout text", "ctrl+z")
+  expect tab.value("Handout text") == typed
+}
