@@ -26,3 +26,20 @@ test "deleted text can be brought back after a tablet is turned" {
   tab.press_in("Handout text", "ctrl+z")
   expect tab.value("Handout text") == typed
 }
+
+test "the editor keeps its focus, caret and history between any two sizes of window" {
+  set_time_limit(120s)
+  (from, to) = (each(360, 900, 901, 1400), each(360, 900, 901, 1400))
+  tab = open_tab("/")
+  tab.resize(from, 800)
+  typed = tab.value("Handout text")
+  tab.press_in("Handout text", "ctrl+home")
+  tab.press("delete")
+  tab.resize(to, 700)
+  expect tab.is_focused("Handout text") and not tab.overflows_horizontally(css("main"))
+  expect tab.is_visible("Sheet 1 of 2") == (to > 900)
+  tab.press("delete")
+  expect tab.value("Handout text") == typed[2..]
+  for _ in 0..2 { tab.press("ctrl+z") }
+  expect tab.value("Handout text") == typed
+}
