@@ -5,10 +5,13 @@ main { display: flex; flex-direction: column }
 .desk { flex: 1; min-height: 0; overflow: auto; background: var(--desk); outline-offset: -2px }
 
 .switcher { flex: none; padding-inline: 1rem }
-.showing-text, .showing-braille { flex: 1; min-height: 0; margin: 0; padding: 0 }
+.halves { display: flex; flex: 1; flex-direction: column; min-height: 0 }
 
+/* A narrow window has no room for panes, so one half takes their place. */
 @media screen {
-  .showing-text .preview, .showing-braille .writing { display: none }
+  .narrow .halves :global(:has(.writing, .preview)) { display: contents }
+  .narrow :global([role="separator"]) { display: none }
+  .narrow .showing-text .preview, .narrow .showing-braille .writing { display: none }
 }
 
 /* A printout is the teacher's own copy, so it has just the sheets. */

@@ -25,21 +25,25 @@ pub view Workspace() {
     }
   }
 
-  <main>
-    if @is_narrow {
-      <OneAtATime/>
-    } else {
+  // The same halves stay drawn at every width, so that the editor keeps its focus and undo history.
+  <main class.narrow={@is_narrow}>
+    if @is_narrow { <Switcher/> }
+    <div
+      id="halves-panel"
+      class="halves showing-{cursor.half.name}"
+      role={if @is_narrow { "tabpanel" } else { none }}
+      aria-labelledby={if @is_narrow { "halves-tab" } else { none }}
+    >
       <Panes panes={@halves}>
         view pane(index) {
           if index == 0 { <Writing/> } else { <Preview/> }
         }
       </Panes>
-    }
+    </div>
   </main>
 }
 
-// Both halves stay drawn, so that the editor keeps its undo history.
-view OneAtATime() {
+view Switcher() {
   <tabs.Tabs
     id="halves"
     class="switcher"
@@ -50,10 +54,6 @@ view OneAtATime() {
   >
     view label(half) { {half.title} }
   </tabs.Tabs>
-  <tabs.Panel id="halves" class="showing-{cursor.half.name}">
-    <Writing/>
-    <Preview/>
-  </tabs.Panel>
 }
 
 view Writing() {

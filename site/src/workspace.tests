@@ -43,3 +43,16 @@ test "the editor keeps its focus, caret and history between any two sizes of win
   for _ in 0..2 { tab.press("ctrl+z") }
   expect tab.value("Handout text") == typed
 }
+
+// The panel is drawn by hand, so this checks that it has the ids that the tabs use.
+test "the halves are the tabs' panel, but only while there are tabs" {
+  set_time_limit(120s)
+  tab = open_tab("/")
+  tab.resize(360, 740)
+  tab.click(role(:tab, "Braille"))
+  (selected, panel) = (css("[aria-selected=true]"), css("[role=tabpanel]"))
+  expect tab.attribute(selected, "aria-controls") == tab.attribute(panel, "id")
+  expect tab.attribute(selected, "id") == tab.attribute(panel, "aria-labelledby")
+  tab.resize(1400, 740)
+  expect tab.count(panel) == 0
+}
