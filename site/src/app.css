@@ -17,5 +17,5 @@ h1 span { color: var(--muted-foreground); font-style: italic; font-weight: 400 }
 
 @media print {
   .app { display: block; height: auto }
-  .top { display: none }
+  .app > :global(:not(main)) { display: none }
 }

@@ -61,17 +61,9 @@ test "an empty handout has nothing to print" {
 test "the browser's own Print leaves out whatever is open over the sheets" {
   set_time_limit(120s)
   tab = tab_with("Pay ₹5")
-  for control in [
-    "Get braille",
-    "Reading the dots",
-    "My handouts",
-    "40 cells × 25 lines",
-    "Use “Rs”",
-  ] {
-    tab.click(control)
-    tab.set_printing(true)
-    expect shown_lines(tab).map(line => "{line.first_bytes(12)}") == ["Sheet 1 of 1"]
-    tab.set_printing(false)
-    tab.press("escape")
-  }
+  tab.click(
+    each("Get braille", "Reading the dots", "My handouts", "40 cells × 25 lines", "Use “Rs”")
+  )
+  tab.set_printing(true)
+  expect shown_lines(tab).map(line => "{line.first_bytes(12)}") == ["Sheet 1 of 1"]
 }
