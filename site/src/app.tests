@@ -1,4 +1,5 @@
 import test_tabs { css, open_tab }
+import ./braille_line { Tint }
 
 with test_tabs
 
@@ -30,4 +31,13 @@ test "saved settings that make no sense give way to the usual ones" {
   tab.store(:local, "settings", `{"paper": {"width": 0}}`)
   tab.reload()
   expect tab.is_visible("40 cells × 25 lines")
+}
+
+// On the sheets a tint is explained only by a tooltip, which takes a mouse.
+test "the key explains every tint" {
+  tab = open_tab("/")
+  tab.click("Reading the dots")
+  badges = tab.texts(css("dialog .tint"))
+  for tint in Tint.all { expect tint.badge.is_empty() or badges.has(tint.badge) }
+  expect tab.count(css("dialog .tint-missing")) == 1
 }
