@@ -2,6 +2,8 @@
 import widgets/dialog
 import ./braille { translate }
 import ./braille_line { BrailleLine }
+import ./cells { Cell }
+import ./wrapping { continuation_sign }
 
 const lessons = [
   ("Asha", "A capital sign comes before a capital letter."),
@@ -27,6 +29,8 @@ pub view KeyDialog(on.close) {
         <dt><Example print={example}/></dt>
         <dd>{meaning}</dd>
       }
+      <dt><Example print="extra" is_divided={true}/></dt>
+      <dd>"A word that’s too long for a line goes on in the next."</dd>
     </dl>
     <h3>"The alphabet and the digits"</h3>
     <div class="alphabet">
@@ -37,8 +41,9 @@ pub view KeyDialog(on.close) {
   </dialog.Sheet>
 }
 
-view Example(print: Str) {
-  cells = translate(print.chars.list())
+view Example(print: Str, is_divided: Bool = false) {
+  sign = Cell { pattern: continuation_sign, role: :continuation_sign, column: print.size }
+  cells = translate(print.chars.list()) + (if is_divided { [sign] } else { [] })
 
   <div class="example" style.--cells={cells.size}>
     <BrailleLine cells={cells} width={cells.size}/>
