@@ -4,7 +4,7 @@ import ./cells { Cell }
 import ./fidelity { has_no_lookalikes, spells, typed_cells }
 import ./numbers { has_no_false_digits }
 import ./outline { Kind, Paragraph, lines_of, read_outline, words_start }
-import ./paging { Span, covers, exercise_end, paginate, splits_nothing }
+import ./paging { Span, covers, exercise_end, paginate, splits_nothing, wastes_nothing }
 import ./paper { Paper, Width }
 import ./reading_on { read_as_paragraphs }
 import ./wrapping { Margins, wrap }
@@ -48,6 +48,9 @@ pub type Layout {
   }
   claim every sheet in @sheets {
     splits_nothing(@rows.map(row => row.kind), @paper.room(), sheet.to)
+  }
+  claim every sheet in @sheets {
+    wastes_nothing(@rows.map(row => row.kind), @paper.room(), sheet.from, sheet.to)
   }
 
 pub fn Layout.new(text: Str, paper: Paper) -> Layout {

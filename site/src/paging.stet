@@ -29,10 +29,10 @@ pub spec fn covers(sheets: [Span], row_count: Int) -> Bool {
     and (every at in 1..sheets.size { sheets[at].from == sheets[at - 1].to })
 }
 
-// Whether what follows a sheet couldn't have gone on it. This says nothing about a lead-in.
-spec fn wastes_nothing(rows: [Kind], room: Int, from: Int, to: Int) -> Bool {
+// Whether what follows a sheet couldn't have gone on it. This says nothing about a heading.
+pub spec fn wastes_nothing(rows: [Kind], room: Int, from: Int, to: Int) -> Bool {
   if not (0 <= to < rows.size and room > 0) { return to == rows.size }
-  is_lead_in(rows, to, room) or exercise_end(rows, to) - from > room
+  rows[to] == :heading or exercise_end(rows, to) - from > room
 }
 
 // `room` is the number of rows that a sheet holds.
