@@ -34,6 +34,26 @@ pub spec fn spell_out(rows: [Row], lines: [List<Char>]) -> Bool {
     })
 }
 
+// A paragraph's first row is at its level. In an exercise, those that run over are parts of it.
+spec fn is_at_level(kind: Kind, is_first: Bool, paragraph: Paragraph) -> Bool {
+  if not is_first and paragraph.kind is :exercise(depth) {
+    kind is :exercise(inner) and inner == depth + 1
+  } else {
+    kind == paragraph.kind
+  }
+}
+
+spec fn keep_levels(rows: [Row], paragraphs: [Paragraph]) -> Bool {
+  opaque
+
+  every at, row in rows {
+    any paragraph in paragraphs {
+      paragraph.line == row.line
+        and is_at_level(row.kind, at == 0 or rows[at - 1].line != row.line, paragraph)
+    }
+  }
+}
+
 pub type Layout {
   pub readonly paper: Paper,
   pub readonly paragraphs: List<Paragraph>,
@@ -42,6 +62,7 @@ pub type Layout {
 }
   claim every row in @rows { is_sound(row.cells, @paper.width) }
   claim read_as_paragraphs(cells_in(@rows))
+  claim keep_levels(@rows, @paragraphs)
   claim covers(@sheets, @rows.size)
   claim every sheet in @sheets {
     0 <= sheet.from < sheet.to <= min(sheet.from + @paper.room(), @rows.size)
@@ -55,6 +76,7 @@ pub type Layout {
 
 pub fn Layout.new(text: Str, paper: Paper) -> Layout {
   claim result.paper == paper
+  claim result.paragraphs == read_outline(text)
   claim spell_out(result.rows, lines_of(text))
 
   paragraphs = read_outline(text)
@@ -75,14 +97,29 @@ pub fn Layout.new(text: Str, paper: Paper) -> Layout {
     }
 
     invariant read_as_paragraphs(cells_in(rows))
+    invariant keep_levels(rows, paragraphs)
 
     added = rows_of(paragraph, margins_of(kinds, at), paper.width)
     proof reading_on.reading_starts_afresh(cells_in(rows), cells_in(added))
+    proof levels_are_kept(rows, added, paragraphs, at)
     rows.append(added)
   }
 
   sheets = paginate(rows.map(row => row.kind), paper.room())
   Layout { paper, paragraphs, rows, sheets }
+}
+
+proof fn levels_are_kept(rows: [Row], added: [Row], paragraphs: [Paragraph], index: Int) {
+  require 0 <= index < paragraphs.size and keep_levels(rows, paragraphs)
+
+  spec paragraph = paragraphs[index]
+
+  require every row in rows { row.line < paragraph.line }
+  require every at, row in added {
+    row.line == paragraph.line and is_at_level(row.kind, at == 0, paragraph)
+  }
+
+  claim keep_levels(rows + added, paragraphs)
 }
 
 // Each level of an exercise starts two cells further in. Every row that runs over starts further in
@@ -103,6 +140,7 @@ pub fn rows_of(paragraph: Paragraph, margins: Margins, width: Width) -> List<Row
   claim every row in result { is_sound(row.cells, width) }
   claim read_as_paragraphs(cells_in(result))
   claim every row in result { row.line == paragraph.line }
+  claim every at, row in result { is_at_level(row.kind, at == 0, paragraph) }
   claim spells(
     cells_of_line(result, paragraph.line),
     paragraph.chars,
