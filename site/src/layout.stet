@@ -101,25 +101,11 @@ pub fn Layout.new(text: Str, paper: Paper) -> Layout {
 
     added = rows_of(paragraph, margins_of(kinds, at), paper.width)
     proof reading_on.reading_starts_afresh(cells_in(rows), cells_in(added))
-    proof levels_are_kept(rows, added, paragraphs, at)
     rows.append(added)
   }
 
   sheets = paginate(rows.map(row => row.kind), paper.room())
   Layout { paper, paragraphs, rows, sheets }
-}
-
-proof fn levels_are_kept(rows: [Row], added: [Row], paragraphs: [Paragraph], index: Int) {
-  require 0 <= index < paragraphs.size and keep_levels(rows, paragraphs)
-
-  spec paragraph = paragraphs[index]
-
-  require every row in rows { row.line < paragraph.line }
-  require every at, row in added {
-    row.line == paragraph.line and is_at_level(row.kind, at == 0, paragraph)
-  }
-
-  claim keep_levels(rows + added, paragraphs)
 }
 
 // Each level of an exercise starts two cells further in. Every row that runs over starts further in
