@@ -87,7 +87,15 @@ fn worded_label(line: Str) -> (Label, Str)? {
   word = leading_name(line)
   rest = line[line.skip(word.size, dots_and_spaces)..]
   name = leading_name(rest)
-  words = rest[rest.skip(name.size, label_endings)..]
+
+  // The second number of "Q2.1." begins no list.
+  ending = rest[name.size..]
+  words = if ending.bytes is ['.', '0'..='9', ..] {
+    ""
+  } else {
+    ending[ending.skip(0, label_endings)..]
+  }
+
   match (word.lower_ascii(), try style_of(name)) {
     ("exercise" | "ex", :number | :capital | :capital_roman) =>
       (label_named(name, :exercise), words)

@@ -30,7 +30,7 @@ test "a line may begin inner lists, and take lists of letters on" {
   expect names("(A) (i) only (B) (ii) only") == "A-B i-i"
   expect names(each("A. Nehru B. C. V. Raman", "A. Vitamin C. B. Iron")) == "A-B"
   expect names(each("(a) hot (c) low", "(a) hot b. low")) == "a-a"
-  expect names(each("1. Pick (a) or (b).", "1. (b)", "1. A. R. Rahman")) == "1-1"
+  expect names(each("1. Pick (a) or (b).", "1. (b)", "1. A. R. Rahman", "Q1.1. Go")) == "1-1"
 }
 
 test "any line can be tried" (line: Text) { _ = labels_of(line) }
