@@ -113,3 +113,12 @@ test "options on shared lines may go across or down, and may name each other" {
   expect shape("1.\n(i)\n(ii)\n(A) (i) only\n(B) (ii) only\n2.") == "011220"
   expect shape("B. Pick.\n1.\nA. x B. x C. x D. x\nC. Match.") == "0120"
 }
+
+// These pin what README.md warns of, and not what a teacher would want.
+test "the guesses that README.md warns of" {
+  expect shape("1. Pick.\nI. x\nII. x\n(a) both") == "0001"
+  expect shape("a. Who?\n(a) x\n(b) x") == "000"
+  expect shape("1. Who? (A) x (B) x\n(C) x") == "00"
+  expect shape("{each("Q-1 Who?", "Ques 1. Who?", "Activity 1", "I.Fill in", "Who?")}\n(a) x")
+    == "P0"
+}
