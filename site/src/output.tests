@@ -161,3 +161,5 @@ test "Exercise H keeps its sections I. and II." {
   typed = "Name / Class / Date / Roll / Exercise H / I. Pick. / II. Match."
   expect indents(typed, height: 5) == "2 2 2 2 | 0 2 2"
 }
+
+test "a quotation opens straight after a heading's #" { expect ascii(`#"Crow"`) == "8,CROW0" }
