@@ -86,3 +86,13 @@ test "each quotation and apostrophe gets its own sign" (phrases: List<Phrase>, i
   straight = curly.replace("‘", "'").replace("’", "'").replace("“", `"`).replace("”", `"`)
   expect spelled_out(if is_curly { curly } else { straight }) == made.map(both => both.1).join(" ")
 }
+
+test "what comes before a line's words has no say in how they're spelled" {
+  skipped = each("#", "# ", ">", "> >", "a", "_").chars.list()
+  for first in ' '..='~' {
+    for rest in ["", "a", "5", " a", "a'", `a"`, "_a", "_"] {
+      words = "{first}{rest}"
+      expect dots(spell(skipped + words.chars.list(), start: skipped.size)) == spelled_out(words)
+    }
+  }
+}
