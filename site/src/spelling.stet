@@ -34,7 +34,7 @@ pub fn spell(line: [Char], start: Int = 0) -> List<Cell> {
 
       column = end
     } else {
-      (sign, role) = sign_at(line, column, edit quotes)
+      (sign, role) = sign_at(line[start..], column - start, edit quotes)
       made = cells_of(sign, role, column, line[column])
       proof fidelity.spells_next_sign(done, made, line, start, column, column + 1)
       spelled.append(made)
