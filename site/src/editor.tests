@@ -29,3 +29,14 @@ test "the bar and the drawn sheets keep options with their question" {
   expect tab.count(css(".in-exercise")) == 8
   expect tab.texts(css("#sheet-2 .print")).join("\n") == second
 }
+
+test "the bar and the drawn sheets follow the marks" {
+  tab = tab_with("Name\nClass\nDate\nName the bird.\n> (a) crow\n> (b) hen\n# Signs\n> 3 > 2")
+  tab.store(:local, "settings", `{"paper": {"height": 5}}`)
+  tab.reload()
+  expect tab.texts(css(".opens-exercise")) == ["Name the bird."]
+  expect tab.count(css(".in-exercise")) == 3
+  expect tab.texts(css("#sheet-2 .print"))
+    == ["Name the bird.", "(a) crow", "(b) hen", "Signs", "3 > 2"]
+  expect tab.texts(css(".syntax code")).has(">")
+}

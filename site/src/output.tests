@@ -163,3 +163,32 @@ test "Exercise H keeps its sections I. and II." {
 }
 
 test "a quotation opens straight after a heading's #" { expect ascii(`#"Crow"`) == "8,CROW0" }
+
+test "a question keeps statements that are marked as inside it" {
+  typed = "Name / Class / 1. Which is true? / > I. Crows fly. / > II. Foxes fly."
+    + " / (a) only I / (b) both / 2. Why?"
+  expect indents(typed, height: 5) == "2 2 | 0 2 2 2 2 | 0"
+}
+
+test "a question with no label keeps the options that are marked as inside it" {
+  typed = "Name / Class / Date / Name the bird. / > (a) crow / > (b) hen"
+  expect indents(typed, height: 5) == "2 2 2 | 0 2 2"
+}
+
+test "an exercise keeps marked lines across an empty line" {
+  typed = "Name / Class / 1. Fill in. /  / > crow fox hen / > The ___ flew. / > The ___ ran."
+    + " / 2. Why?"
+  expect indents(typed, height: 5) == "2 2 | 0 2 2 2 0"
+}
+
+test "a marked line's label has no say" {
+  expect indents("1. Who? (A) crow (B) fox / > (C) hen (D) owl / 2. Why? / a. x / >(a) y / b. x")
+    == "0 2 0 2 4 2"
+}
+
+test "a marked line goes inside the nearest with fewer marks, unless that's a heading" {
+  typed = "1. x / >> y / >> z / > > > w / > v / # Signs / > 3 > 2"
+  expect indents(typed) == "0 2 2 4 2 17 2"
+  braille = handout_text(Layout(typed.replace(" / ", "\n"), Paper {}), :unicode)
+  expect braille.lines().last() == "  ⠼⠉ ⠈⠜ ⠼⠃".replace(" ", "{no_dots}")
+}
