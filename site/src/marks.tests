@@ -1,0 +1,82 @@
+// Makes up handouts with marks anywhere, among labels of every sort, and checks what a pupil gets
+// against the rules in README.md.
+import random
+import ./braille { translate }
+import ./helpers { dots }
+import ./layout { Layout }
+import ./outline { Kind, read_outline }
+import ./paper { Paper }
+
+const wordings: List<Text> = [
+  "", "", "Who?", "crow fox hen", "Exercise 1", "I. x", "A. x", "B. x", "Q1", "1. x", "1. (a) x",
+  "1. (a) (i) x", "(a) x", "(h) x", "(i) x", "(1) x", "(A) x (B) x", "(C) x", "- x", "A. M. K. Rao",
+  "# Signs", "#1", "# > x", "3 > 2", `"Go"`, "?", ".5",
+]
+
+const spacings: List<Text> = [">", "> ", " >", "\t>\u{a0}"]
+
+data Line { marks: Int, typed: Text, words: Text }
+
+fn made_up(seed: Int) -> List<Line> {
+  var dice = random.new(seed), lines = List<Line>()
+  for _ in 0..dice.below(40) {
+    marks = [0, 0, 0, 0, 1, 1, 1, 2, 2, 3][dice.below(10)]
+    wording = wordings[dice.below(wordings.size)]
+    words = wording + " crow".repeat(if wording.is_empty() { 0 } else { dice.below(3).pow(3) })
+    typed = List.filled_by(marks, _ => spacings[dice.below(spacings.size)]).join("") + words
+    lines.push(Line { marks, typed, words })
+  }
+
+  lines
+}
+
+fn lay_out(lines: [Line], paper: Paper) -> Layout {
+  Layout(lines.map(line => line.typed).join("\n"), paper)
+}
+
+fn Line.is_marked(self) -> Bool { @marks > 0 and not @words.is_empty() }
+
+fn line_outside(lines: [Line], at: Int) -> Int? {
+  lines[..at].find_last_where(above => not above.words.is_empty() and above.marks < lines[at].marks)
+}
+
+// An empty line has no kind.
+fn right_kinds(lines: [Line]) -> List<Kind?> {
+  var kinds: List<Kind?> = List.filled(lines.size, none), unmarked = List<Int>()
+  for at, line in lines {
+    if not line.is_marked() { unmarked.push(at) }
+  }
+
+  for paragraph in read_outline(unmarked.map(at => lines[at].words).join("\n")) {
+    kinds[unmarked[paragraph.line]] = paragraph.kind
+  }
+
+  for at, line in lines {
+    if not line.is_marked() { continue }
+    kinds[at] = :prose
+    outer = line_outside(lines, at) else continue
+    if kinds[outer] == :prose { kinds[outer] = :exercise(0) }
+    if kinds[outer] is some(:exercise(depth)) { kinds[at] = :exercise(depth + 1) }
+  }
+
+  kinds
+}
+
+test "marks set the levels of their own lines, and change no others" (seed: u16) {
+  lines = made_up(seed)
+  rows = lay_out(lines, Paper {}).rows
+  for at, kind in right_kinds(lines) {
+    typed = lines[..at + 1].map(line => line.typed).join(" / ")
+    expect (typed, rows.first_where(row => row.line == at)?.kind) == (typed, kind)
+  }
+}
+
+test "marks take no cells, and the rest of a marked line is all embossed" (seed: u16) {
+  lines = made_up(seed)
+  rows = lay_out(lines, Paper {}).rows
+  for at, line in lines {
+    if line.marks == 0 { continue }
+    embossed = rows.filter(row => row.line == at).map(row => "{dots(row.cells).trim()}")
+    expect embossed.join(" ") == dots(translate(line.words.chars.list()))
+  }
+}
