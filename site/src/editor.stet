@@ -12,6 +12,7 @@ pub view Editor() {
       <span><code>"#"</code>" heading"</span>
       <span><code>"1."</code>" exercise"</span>
       <span><code>"(a)"</code>" part"</span>
+      <span><code>">"</code>" inside the line above"</span>
       <span><code>"___"</code>" blank to fill in"</span>
     </p>
     <div class="scroller">

@@ -34,7 +34,7 @@ test "the bar and the drawn sheets follow the marks" {
   tab = tab_with("Name\nClass\nDate\nName the bird.\n> (a) crow\n> (b) hen\n# Signs\n> 3 > 2")
   tab.store(:local, "settings", `{"paper": {"height": 5}}`)
   tab.reload()
-  expect tab.texts(css(".opens-exercise")) == ["Name the bird."]
+  expect tab.texts(css(".opens-exercise")) == ["Sheet 2 Name the bird."]
   expect tab.count(css(".in-exercise")) == 3
   expect tab.texts(css("#sheet-2 .print"))
     == ["Name the bird.", "(a) crow", "(b) hen", "Signs", "3 > 2"]

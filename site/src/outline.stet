@@ -19,8 +19,10 @@ pub data Paragraph {
   // Which typed line this is, counting from 0.
   line: Int,
   chars: List<Char>,
-  // The column where its words begin, after any "#".
+  // The column where its words begin, after any "#" or marks.
   start: Int,
+  // How many ">" come before its words.
+  marks: Size,
   kind: Kind,
 }
 
@@ -38,6 +40,7 @@ pub spec fn are_paragraphs_of(paragraphs: [Paragraph], lines: [List<Char>]) -> B
     0 <= paragraph.line < lines.size
       and paragraph.chars == lines[paragraph.line]
       and paragraph.start == words_start(paragraph.chars)
+      and paragraph.marks == marks_of(paragraph.chars)
       and (every earlier in 0..at { paragraphs[earlier].line < paragraph.line })
   })
     and (every line, chars in lines {
@@ -62,26 +65,45 @@ pub fn read_outline(text: Str) -> List<Paragraph> {
     invariant if paragraphs.last()?.kind == :heading { nesting.open.is_empty() }
 
     start = words_start(chars)
-    if start < chars.size {
+    marks = marks_of(chars)
+    if start == chars.size {
+      follows_gap = true
+    } else if marks > 0 {
+      // The lines with no marks are read as if this one weren't there.
+      kind = place_marked(edit paragraphs, marks)
+      paragraphs.push(Paragraph { line, chars, start, marks, kind })
+    } else {
       kind = nesting.place(chars, start, follows_gap, lines[line + 1..])
-      paragraphs.push(Paragraph { line, chars, start, kind })
+      paragraphs.push(Paragraph { line, chars, start, marks, kind })
+      follows_gap = false
     }
-
-    follows_gap = start == chars.size
   }
 
   paragraphs
 }
 
-pub fn words_start(chars: [Char]) -> Int {
-  // Only spaces and a heading's marks are left out.
-  claim 0 <= result <= chars.size
-  claim every column in 0..result { is_space(chars[column]) or chars[column] == '#' }
+// A marked line goes inside the nearest that has fewer marks. If that's prose, it's now an
+// exercise.
+fn place_marked(edit above: List<Paragraph>, marks: Int) -> Kind {
+  outer = above.find_last_where(paragraph => paragraph.marks < marks) else return :prose
+  if above[outer].kind == :heading { return :prose }
+  if above[outer].kind == :prose { above[outer].kind = :exercise(0) }
+  above[outer].kind.deeper()
+}
 
-  start = chars.find_where(char => not is_space(char) and char != '#') else return chars.size
+pub fn words_start(chars: [Char]) -> Int {
+  // Only spaces are left out, and either marks or a heading's "#", but never both.
+  claim 0 <= result <= chars.size
+  claim (every column in 0..result { is_space(chars[column]) or chars[column] == '>' })
+    or (every column in 0..result { is_space(chars[column]) or chars[column] == '#' })
+
+  sign = if chars.first_where(char => not is_space(char)) == '>' { '>' } else { '#' }
+  start = chars.find_where(char => not is_space(char) and char != sign) else return chars.size
   is_number_sign = start > 0 and chars[start - 1] == '#' and chars[start].is_digit()
   if is_number_sign { start - 1 } else { start }
 }
+
+pub fn marks_of(chars: [Char]) -> Size { chars[..words_start(chars)].count(char => char == '>') }
 
 fn is_heading(chars: [Char], start: Int) -> Bool { chars[..start].has('#') }
 
@@ -135,7 +157,8 @@ fn Nesting.is_option(self, initial: Label, below: [List<Char>]) -> Bool {
     return @open.any(outer => outer.style == :choice and is_carried_on(outer, initial))
   }
 
-  next = below.first_where(chars => words_start(chars) < chars.size) else return false
+  next = below.first_where(chars => words_start(chars) < chars.size and marks_of(chars) == 0)
+    else return false
   start = words_start(next)
   second = labels_at(next, start).first() else return false
   @is_under_question() and not is_heading(next, start) and is_carried_on(initial, second)

@@ -122,3 +122,43 @@ test "the guesses that README.md warns of" {
   expect shape("{each("Q-1 Who?", "Ques 1. Who?", "Activity 1", "I.Fill in", "Who?")}\n(a) x")
     == "P0"
 }
+
+test "of # and >, only the first to come counts" {
+  words = read_outline("# > a\n#>\n> # b\n>#\n> # > c\n# > # d")
+    .map(paragraph => text_of(paragraph.chars[paragraph.start..]))
+  expect words == ["> a", ">", "# b", "#", "# > c", "> # d"]
+  expect shape("# > a\n1. x\n> # b\n(a) x") == "H011"
+}
+
+test "a line of marks alone is an empty line" {
+  expect shape("1. x\n{each(">", " > >> ")}\nWell done.") == "0P"
+  expect shape("Who?\n>\n>> x\n> x") == "011"
+}
+
+test "a marked line with nothing to go inside is prose, and can take others in" {
+  expect shape(">> 1. x\n> (a) x") == "PP"
+  expect shape("# Crows\n> x\n>> x\n> x\nx") == "H01PP"
+}
+
+test "other lines are read as if the marked ones weren't there" {
+  expect shape("Who?\n> x\nWell done.\n> x\n(a) x") == "01010"
+  expect shape("1. x\n\n> x\nWell done.") == "01P"
+  expect shape("1. x\n\nA. M. K. Gandhi\n> x\nB. Nehru") == "0121"
+  expect shape("1. x\n\nA. M. K. Gandhi\n> B. Nehru") == "001"
+}
+
+test "the mends that README.md gives" {
+  expect shape("1. Which?\n> I. x\n> II. x\n(a) only I") == "0111"
+  expect shape("{each("Name the bird.", "I.Fill in")}\n> (a) x\n> (b) x") == "011"
+  expect shape("1. Fill in.\n\n> crow fox hen\n> The ___ flew.") == "011"
+  expect shape("1. Who? (A) x (B) x\n> (C) x (D) x") == "01"
+  expect shape("a. Who?\n> (a) x\n> (b) x\nb. Why?") == "0110"
+  expect shape("(h) Who?\n> (i) x\n> (ii) x") == "011"
+  expect shape("B. Pick.\n1. Who?\n> A. x\n> B. x\nC. Match.") == "01220"
+}
+
+test "what README.md says that a mark can't mend" {
+  expect shape("1. x\n> (a) x\nA. Match.") == "011"
+  expect shape("I. x\n> (a) x\nA. Match.") == "011"
+  expect shape("Read.\n> 10. That was her age.") == "01"
+}

@@ -1,5 +1,7 @@
 // The handouts that are kept on this device, with the latest to be changed first.
 import json { Json }
+import ./cells { text_of }
+import ./outline { words_start }
 
 pub data Handout { key id: Text, text: Text }
 Handout is Json
@@ -10,7 +12,9 @@ Shelf is Json
 // A handout goes by its first line.
 pub fn title_of(text: Str) -> Text {
   for line in text.split('\n') {
-    words = line.replace("#", " ").words().list().first_items(8).join(" ")
+    chars = line.chars.list()
+    words =
+      text_of(chars[words_start(chars)..]).replace("#", " ").words().list().first_items(8).join(" ")
     if not words.is_empty() { return words }
   }
 
@@ -31,4 +35,5 @@ pub fn Shelf.write(edit self, id: Str, text: Str) {
 }
 
 expect title_of("\n#\n# The  Crow\nOne day") == "The Crow"
+expect title_of(">\n> 3 > 2") == "3 > 2"
 expect title_of(" ") == "Untitled handout"
