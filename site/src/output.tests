@@ -192,3 +192,17 @@ test "a marked line goes inside the nearest with fewer marks, unless that's a he
   braille = handout_text(Layout(typed.replace(" / ", "\n"), Paper {}), :unicode)
   expect braille.lines().last() == "  ⠼⠉ ⠈⠜ ⠼⠃".replace(" ", "{no_dots}")
 }
+
+test "a line keeps its marked lines, even if its exercise is too long for a sheet" {
+  typed = "Name / Class / Date / 1. Which? / > I. x / > II. x / (a) x / (b) x / (c) x"
+  expect indents(typed, height: 5) == "2 2 2 | 0 2 2 2 2 | 2"
+  typed_on_one_line =
+    "Name / Class / Date / 1. (a) Who? / > (i) x / > (ii) x / (b) x / (c) x / (d) x"
+  expect indents(typed_on_one_line, height: 5) == "2 2 2 | 0 2 2 2 2 | 2"
+}
+
+// The "(i)" is deeper than the marked line before it, but it's a part of "(a)".
+test "a marked line takes in no unmarked one" {
+  typed = "1. (a) Who? / > x / > x / > x / (i) x / (ii) x / (iii) x"
+  expect indents(typed, height: 5) == "0 2 2 2 4 | 4 4"
+}
