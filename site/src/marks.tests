@@ -80,3 +80,34 @@ test "marks take no cells, and the rest of a marked line is all embossed" (seed:
     expect embossed.join(" ") == dots(translate(line.words.chars.list()))
   }
 }
+
+type Height = Int where 5 <= it <= 12
+
+fn expect_none_split(lines: [Line], paper: Paper) {
+  laid_out = lay_out(lines, paper)
+  room = if paper.is_numbered { paper.height - 1 } else { paper.height }
+  for from, kind in right_kinds(lines) {
+    if kind is none | some(:heading) { continue }
+    var to = from + 1
+    for at in from + 1..lines.size {
+      if lines[at].words.is_empty() { continue }
+      if lines[at].marks <= lines[from].marks { break }
+      to = at + 1
+    }
+
+    if to == from + 1 { continue }
+    rows_on_each = laid_out.sheets.map(sheet => {
+      laid_out.rows[sheet.from..sheet.to].count(row => from <= row.line < to)
+    })
+
+    expect rows_on_each.sum() > room or rows_on_each.count(rows => rows > 0) == 1
+  }
+}
+
+test "a line and all that's marked as inside it are on one sheet, if they fit" (
+  seed: u16,
+  height: Height,
+  is_numbered: Bool,
+) {
+  expect_none_split(made_up(seed), Paper { height, is_numbered })
+}
