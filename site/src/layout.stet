@@ -4,7 +4,7 @@ import ./cells { Cell }
 import ./fidelity { has_no_lookalikes, spells, typed_cells }
 import ./numbers { has_no_false_digits }
 import ./outline { Kind, Paragraph, lines_of, read_outline, words_start }
-import ./paging { Span, covers, exercise_end, paginate, splits_nothing, wastes_nothing }
+import ./paging { Level, Span, covers, paginate, splits_nothing, wastes_nothing }
 import ./paper { Paper, Width }
 import ./reading_on { read_as_paragraphs }
 import ./wrapping { Margins, wrap }
@@ -12,7 +12,9 @@ import ./wrapping { Margins, wrap }
 // Deeper parts than this aren't indented further, or they'd leave little room for words.
 const deepest_indented = 3
 
-pub data Row { cells: List<Cell>, line: Int, kind: Kind }
+pub data Row { cells: List<Cell>, line: Int, kind: Kind, is_tied: Bool }
+
+pub fn Row.level(self) -> Level { Level { kind: @kind, is_tied: @is_tied } }
 
 spec fn is_sound(row: [Cell], width: Int) -> Bool {
   row.size <= width and has_no_false_digits(row) and has_no_lookalikes(row)
@@ -68,10 +70,10 @@ pub type Layout {
     0 <= sheet.from < sheet.to <= min(sheet.from + @paper.room(), @rows.size)
   }
   claim every sheet in @sheets {
-    splits_nothing(@rows.map(row => row.kind), @paper.room(), sheet.to)
+    splits_nothing(@rows.map(row => row.level()), @paper.room(), sheet.to)
   }
   claim every sheet in @sheets {
-    wastes_nothing(@rows.map(row => row.kind), @paper.room(), sheet.from, sheet.to)
+    wastes_nothing(@rows.map(row => row.level()), @paper.room(), sheet.from, sheet.to)
   }
 
 pub fn Layout.new(text: Str, paper: Paper) -> Layout {
@@ -99,12 +101,13 @@ pub fn Layout.new(text: Str, paper: Paper) -> Layout {
     invariant read_as_paragraphs(cells_in(rows))
     invariant keep_levels(rows, paragraphs)
 
-    added = rows_of(paragraph, margins_of(kinds, at), paper.width)
+    is_above_mark = at + 1 < paragraphs.size and paragraphs[at + 1].marks > 0
+    added = rows_of(paragraph, margins_of(kinds, at), paper.width, is_above_mark: is_above_mark)
     proof reading_on.reading_starts_afresh(cells_in(rows), cells_in(added))
     rows.append(added)
   }
 
-  sheets = paginate(rows.map(row => row.kind), paper.room())
+  sheets = paginate(rows.map(row => row.level()), paper.room())
   Layout { paper, paragraphs, rows, sheets }
 }
 
@@ -116,13 +119,20 @@ pub fn margins_of(kinds: [Kind], at: Int) -> Margins {
     :prose => :indented(2, 0)
     :exercise(depth) => {
       start = kinds[..at + 1].find_last(:exercise(0)) else panic("a part is in an exercise")
-      deepest = kinds[start..exercise_end(kinds, start)].map(kind => kind.depth()).max() else 0
+      below = kinds[start + 1..]
+      parts = below[..below.find_where(kind => kind.depth() == 0) else below.size]
+      deepest = parts.map(kind => kind.depth()).max() else 0
       :indented(2 * min(depth, deepest_indented), 2 * min(deepest, deepest_indented) + 2)
     }
   }
 }
 
-pub fn rows_of(paragraph: Paragraph, margins: Margins, width: Width) -> List<Row> {
+pub fn rows_of(
+  paragraph: Paragraph,
+  margins: Margins,
+  width: Width,
+  is_above_mark: Bool = false,
+) -> List<Row> {
   claim every row in result { is_sound(row.cells, width) }
   claim read_as_paragraphs(cells_in(result))
   claim every row in result { row.line == paragraph.line }
@@ -146,7 +156,8 @@ pub fn rows_of(paragraph: Paragraph, margins: Margins, width: Width) -> List<Row
 
     // A row that runs over counts as a part of its paragraph, which keeps the two together.
     kind = if rows.is_empty() { paragraph.kind } else { paragraph.kind.deeper() }
-    rows.push(Row { cells, line: paragraph.line, kind })
+    is_tied = paragraph.marks > 0 or (is_above_mark and not rows.is_empty())
+    rows.push(Row { cells, line: paragraph.line, kind, is_tied })
   }
 
   rows

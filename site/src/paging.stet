@@ -1,22 +1,42 @@
-// Decides where each sheet ends, from the kind of each row.
+// Decides where each sheet ends, from the level of each row.
 import ./outline { Kind }
 
 // The rows from `from` up to, but not including, `to`.
 pub data Span { from: Int, to: Int }
 
-// Whether these rows are the whole of an exercise, or the whole of one of its parts.
-pub spec fn is_exercise(rows: [Kind], from: Int, to: Int) -> Bool {
-  0 <= from < to <= rows.size
-    and rows[from] is :exercise(depth)
-    and (every at in from + 1..to { rows[at] is :exercise(inner) and inner > depth })
-    and not (to < rows.size and rows[to] is :exercise(next) and next > depth)
+// The rows of a marked line are tied. So are those that the line above it runs over onto.
+pub data Level { kind: Kind, is_tied: Bool = false }
+
+// Whether a row could be a part of an earlier one. Only tied rows are parts of a tied one, though
+// the "(i)" of "1. (a) / > x / (i)" is deeper than the "x".
+spec fn is_inside(row: Level, outer: Level) -> Bool {
+  outer.kind is :exercise(depth)
+    and row.kind is :exercise(inner)
+    and inner > depth
+    and (row.is_tied or not outer.is_tied)
 }
 
-// Whether a sheet can end before the row `end` without splitting an exercise that fits on one.
-pub spec fn splits_nothing(rows: [Kind], room: Int, end: Int) -> Bool {
+// Whether these rows are the whole of an exercise, or the whole of one of its parts.
+pub spec fn is_exercise(rows: [Level], from: Int, to: Int) -> Bool {
+  0 <= from < to <= rows.size
+    and rows[from].kind is :exercise(_)
+    and (every at in from + 1..to { is_inside(rows[at], rows[from]) })
+    and not (to < rows.size and is_inside(rows[to], rows[from]))
+}
+
+// Whether these rows are a line and all that's marked as inside it.
+pub spec fn is_tied_together(rows: [Level], from: Int, to: Int) -> Bool {
+  0 <= from < to <= rows.size
+    and (every at in from + 1..to { rows[at].is_tied and is_inside(rows[at], rows[from]) })
+    and not (to < rows.size and rows[to].is_tied and is_inside(rows[to], rows[from]))
+}
+
+// Whether a sheet can end before the row `end` without splitting either of those, if it fits on
+// one.
+pub spec fn splits_nothing(rows: [Level], room: Int, end: Int) -> Bool {
   every from in 0..end {
     every to in end + 1..=rows.size {
-      if is_exercise(rows, from, to) { to - from > room }
+      if is_exercise(rows, from, to) or is_tied_together(rows, from, to) { to - from > room }
     }
   }
 }
@@ -30,13 +50,13 @@ pub spec fn covers(sheets: [Span], row_count: Int) -> Bool {
 }
 
 // Whether what follows a sheet couldn't have gone on it. This says nothing about a heading.
-pub spec fn wastes_nothing(rows: [Kind], room: Int, from: Int, to: Int) -> Bool {
+pub spec fn wastes_nothing(rows: [Level], room: Int, from: Int, to: Int) -> Bool {
   if not (0 <= to < rows.size and room > 0) { return to == rows.size }
-  rows[to] == :heading or exercise_end(rows, to) - from > room
+  rows[to].kind == :heading or exercise_end(rows, to) - from > room
 }
 
 // `room` is the number of rows that a sheet holds.
-pub fn paginate(rows: [Kind], room: Int) -> List<Span> {
+pub fn paginate(rows: [Level], room: Int) -> List<Span> {
   proved require room > 0
   claim covers(result, rows.size)
   claim every sheet in result {
@@ -56,16 +76,17 @@ pub fn paginate(rows: [Kind], room: Int) -> List<Span> {
   sheets
 }
 
-fn sheet_end(rows: [Kind], from: Int, room: Int) -> Int {
+fn sheet_end(rows: [Level], from: Int, room: Int) -> Int {
   proved require 0 <= from < rows.size and room > 0
   claim from < result <= min(from + room, rows.size)
   claim splits_nothing(rows, room, result) and wastes_nothing(rows, room, from, result)
 
   for at in from + 1..rows.size {
-    // Every exercise that has begun, and that fits on a sheet, will end on this one.
+    // Whatever has begun, and fits on a sheet, will end on this one.
     invariant every start in 0..at {
       every end in 0..=rows.size {
-        if is_exercise(rows, start, end) and end - start <= room { end <= from + room }
+        is_whole = is_exercise(rows, start, end) or is_tied_together(rows, start, end)
+        if is_whole and end - start <= room { end <= from + room }
       }
     }
 
@@ -76,35 +97,48 @@ fn sheet_end(rows: [Kind], from: Int, room: Int) -> Int {
 }
 
 // The end of the rows that have to share a sheet with the one at `at`.
-fn kept_end(rows: [Kind], at: Int, room: Int) -> Int {
+fn kept_end(rows: [Level], at: Int, room: Int) -> Int {
   proved require 0 <= at < rows.size and room > 0
   claim result > at
-  claim if not is_lead_in(rows, at, room) { result == exercise_end(rows, at) }
+  claim if whole_end(rows, at, room) is some(end) { result == end }
 
   for next in at..min(at + room, rows.size) {
-    if is_lead_in(rows, next, room) { continue }
-    end = exercise_end(rows, next)
+    end = whole_end(rows, next, room) else continue
     return if end - at <= room { end } else { at + 1 }
   }
 
   at + 1
 }
 
-// A heading shouldn't be the last thing on a sheet, and nor should the first row of an exercise
-// that's too long for one.
-fn is_lead_in(rows: [Kind], at: Int, room: Int) -> Bool {
+// The end of the exercise or part that begins at `at`, or of its marked lines if only they fit on a
+// sheet. This is none for a row that shouldn't be the last on a sheet: a heading, or else the first
+// row of an exercise that's too long for one.
+fn whole_end(rows: [Level], at: Int, room: Int) -> Int? {
   proved require 0 <= at < rows.size
 
-  rows[at] == :heading or exercise_end(rows, at) - at > room
+  if rows[at].kind == :heading { return none }
+  end = exercise_end(rows, at)
+  if end - at <= room { return end }
+  tied_end = parts_end(rows, at, only_tied: true)
+  if 1 < tied_end - at <= room { tied_end } else { none }
 }
 
 // The end of the exercise or part that begins at `at`. Any other row stands by itself.
-pub fn exercise_end(rows: [Kind], at: Int) -> Int {
+fn exercise_end(rows: [Level], at: Int) -> Int {
   require 0 <= at < rows.size
-  claim if rows[at] is :exercise(_) { is_exercise(rows, at, result) } else { result == at + 1 }
+  claim if rows[at].kind is :exercise(_) { is_exercise(rows, at, result) } else { result == at + 1 }
 
-  :exercise(depth) = rows[at] else return at + 1
+  parts_end(rows, at, only_tied: rows[at].is_tied)
+}
+
+fn parts_end(rows: [Level], at: Int, only_tied: Bool) -> Int {
+  :exercise(depth) = rows[at].kind else return at + 1
   var end = at + 1
-  while end < rows.size and rows[end] is :exercise(inner) and inner > depth { end += 1 }
+  while end < rows.size
+      and rows[end].kind.depth() > depth
+      and (rows[end].is_tied or not only_tied) {
+    end += 1
+  }
+
   end
 }

@@ -9,7 +9,9 @@ fn paged(shape: Str, room: Int = 5) -> Text {
     else => Kind.exercise(Int(mark) - Int('0'))
   })
 
-  paginate(rows, room).map(sheet => "{shape[sheet.from..sheet.to]}").join("|")
+  paginate(rows.map(kind => Level { kind }), room)
+    .map(sheet => "{shape[sheet.from..sheet.to]}")
+    .join("|")
 }
 
 test "prose fills each sheet" {

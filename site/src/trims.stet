@@ -2,8 +2,8 @@
 // always save paper, so each idea is tried by breaking the handout into sheets again.
 import ./braille { translate }
 import ./layout { Layout, Row, margins_of, rows_of }
-import ./outline { Extract, Kind, Paragraph, labels_at }
-import ./paging { paginate }
+import ./outline { Extract, Paragraph, labels_at }
+import ./paging { Level, paginate }
 import ./paper { Width }
 import ./signs { is_space }
 import ./wrapping { Margins }
@@ -52,13 +52,13 @@ fn joint_saving(layout: Layout, trims: [Trim]) -> Saving? {
 
 fn saving_from(layout: Layout, trims: [Trim]) -> Saving? {
   rows_cut = Map.of(trims, trim => (trim.cut.line, trim.rows))
-  var kinds = List<Kind>()
+  var levels = List<Level>()
   for rows in layout.rows.chunks_by(row => row.line) {
     kept = rows.size - (rows_cut.get(rows[0].line) else 0)
-    for row in rows[..kept] { kinds.push(row.kind) }
+    for row in rows[..kept] { levels.push(row.level()) }
   }
 
-  sheets = paginate(kinds, layout.paper.room()).size
+  sheets = paginate(levels, layout.paper.room()).size
   if sheets < layout.sheets.size { Saving { trims, sheets } } else { none }
 }
 

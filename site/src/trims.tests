@@ -55,6 +55,8 @@ const samples: List<Text> = [
   "# {wall}",
   "1. {pot}",
   "(a) {wall}",
+  "> {pot}",
+  ">>a",
   "A CROW SAT ON A POT",
   "a",
   "{pot} {wall} 3b?",
@@ -176,4 +178,11 @@ test "a saving holds where a cut would unmake a label, or make one" {
 // Without its "(B)", the "(C)" below would be read as a section.
 test "a trim doesn't cut an option's label from a line that it shares" {
   expect savings(["1. Who?", "(A) a big crow (B)", "(C) x", "2. x", "3. x"]).is_empty()
+}
+
+test "a trim counts on marked lines moving with the line above" {
+  exercise = "1. x\n> x\n> x\n(a) x\n(b) x\n(c) x\n(d) x"
+  found = savings([wall, "a", exercise, "(e) x"])
+  expect found.map(saving => (saving.trims[0].cut.line, saving.sheets)) == [(0, 2)]
+  expect savings([wall, "a", "b", exercise]).is_empty()
 }
