@@ -206,3 +206,9 @@ test "a marked line takes in no unmarked one" {
   typed = "1. (a) Who? / > x / > x / > x / (i) x / (ii) x / (iii) x"
   expect indents(typed, height: 5) == "0 2 2 2 4 | 4 4"
 }
+
+test "Ques 1. and the like keep their parts" {
+  word = each("Ques ", "Que.", "Q-", "Activity ", "Exercise-")
+  typed = "Name / Class / Date / {word}1. Give the plural. / (a) box / (b) child / {word}2. Write."
+  expect indents(typed, height: 5) == "2 2 2 | 0 2 2 0"
+}
