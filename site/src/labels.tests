@@ -34,3 +34,25 @@ test "a line may begin inner lists, and take lists of letters on" {
 }
 
 test "any line can be tried" (line: Text) { _ = labels_of(line) }
+
+test "a label's word may be spelled in any way, with or without a hyphen after it" {
+  word = each("Q", "Que", "Ques", "Question", "Ex", "Exercise", "Activity")
+  (meant, rests) = if word.starts_with("Q") {
+    (Style.question, [("1", "1-1"), ("12. Go", "12-12"), ("3: (a) Go", "3-3 a-a")])
+  } else {
+    (Style.exercise, [("1", "1-1"), ("B: Go", "B-B"), ("II. (a) Go", "II-II a-a")])
+  }
+
+  for spelled in ["{word}", word.lower_ascii(), word.upper_ascii()] {
+    for gap in [" ", ".", ". ", "-", "- ", " - ", ".-", "‐", "‑"] {
+      for (rest, named) in rests {
+        line = "{spelled}{gap}{rest}"
+        expect (line, style(line), names(line)) == (line, some(meant), "{named}")
+      }
+    }
+  }
+}
+
+test "a word that only starts like a label's isn't one" {
+  expect style(each("Queen 1", "Quest 1", "Activities 1", "Ex-army men", "Q--1", "Ex-")) is none
+}
