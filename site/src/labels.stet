@@ -82,10 +82,10 @@ fn label_named(name: Str, style: Style, brackets: Brackets = :neither) -> Label 
   Label { style, name, brackets, last_name: name }
 }
 
-// Such as "Exercise B" or "Q.4", and the words after it.
+// Such as "Exercise B", "Q.4" or "Ques-2", and the words after it.
 fn worded_label(line: Str) -> (Label, Str)? {
   word = leading_name(line)
-  rest = line[line.skip(word.size, dots_and_spaces)..]
+  rest = without_hyphen(line[line.skip(word.size, dots_and_spaces)..])
   name = leading_name(rest)
 
   // The second number of "Q2.1." begins no list.
@@ -97,11 +97,19 @@ fn worded_label(line: Str) -> (Label, Str)? {
   }
 
   match (word.lower_ascii(), try style_of(name)) {
-    ("exercise" | "ex", :number | :capital | :capital_roman) =>
+    ("exercise" | "ex" | "activity", :number | :capital | :capital_roman) =>
       (label_named(name, :exercise), words)
-    ("question" | "q", :number) => (label_named(name, :question), words)
+    ("question" | "ques" | "que" | "q", :number) => (label_named(name, :question), words)
     else => none
   }
+}
+
+fn without_hyphen(text: Str) -> Str {
+  for hyphen in ["-", "‐", "‑"] {
+    if text.strip_prefix(hyphen) is some(rest) { return rest.trim() }
+  }
+
+  text
 }
 
 // Such as "4.", "b)" or "(iv)", and the words after it.

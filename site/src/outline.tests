@@ -119,8 +119,7 @@ test "the guesses that README.md warns of" {
   expect shape("1. Pick.\nI. x\nII. x\n(a) both") == "0001"
   expect shape("a. Who?\n(a) x\n(b) x") == "000"
   expect shape("1. Who? (A) x (B) x\n(C) x") == "00"
-  expect shape("{each("Q-1 Who?", "Ques 1. Who?", "Activity 1", "I.Fill in", "Who?")}\n(a) x")
-    == "P0"
+  expect shape("{each("I.Fill in", "Who?")}\n(a) x") == "P0"
 }
 
 test "of # and >, only the first to come counts" {
