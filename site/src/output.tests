@@ -212,3 +212,10 @@ test "Ques 1. and the like keep their parts" {
   typed = "Name / Class / Date / {word}1. Give the plural. / (a) box / (b) child / {word}2. Write."
   expect indents(typed, height: 5) == "2 2 2 | 0 2 2 0"
 }
+
+test "only a short row of underscores that touches a letter is several blanks" {
+  expect ascii("Name___") == ",NAME.-.-.-"
+  expect ascii("Name_____") == ",NAME.-"
+  expect ascii("a ___ b") == "A .- B"
+  expect ascii("4__") == "#D.-"
+}

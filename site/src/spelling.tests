@@ -96,3 +96,9 @@ test "what comes before a line's words has no say in how they're spelled" {
     }
   }
 }
+
+test "a pupil can count a word's missing letters" {
+  expect spelled_out("b__k") == "⠃⠨⠤⠨⠤⠅"
+  expect spelled_out("__ple") == "⠨⠤⠨⠤⠏⠇⠑"
+  expect spelled_out("s____l") == "⠎⠨⠤⠨⠤⠨⠤⠨⠤⠇"
+}
