@@ -48,10 +48,24 @@ spec fn omits_nothing(cells: [Cell], line: [Char], from: Int, to: Int) -> Bool {
   }
 }
 
-// A blank has one sign, which belongs to its first character.
+// A blank has one sign, which belongs to its first character. Each missing letter has its own.
 pub spec fn lengthens_blank(line: [Char], column: Int) -> Bool {
-  any from in 0..column {
-    any to in column + 1..=line.size { is_blank(line, from, to) }
+  not is_missing_letter(line, column)
+    and (any from in 0..column {
+      any to in column + 1..=line.size { is_blank(line, from, to) }
+    })
+}
+
+// Whether this column is in a row of at most four underscores that touches a letter.
+pub spec fn is_missing_letter(line: [Char], column: Int) -> Bool {
+  any from in 0..=column {
+    any to in column + 1..=min(from + 4, line.size) {
+      (before, after) = (line.get(from - 1) else ' ', line.get(to) else ' ')
+      (every at in from..to { line[at] == '_' })
+        and before != '_'
+        and after != '_'
+        and (before is 'a'..='z' | 'A'..='Z' or after is 'a'..='z' | 'A'..='Z')
+    }
   }
 }
 
@@ -115,6 +129,7 @@ pub proof fn spells_next_sign(
 ) {
   require spells(cells, line, from, at) and 0 <= at < line.size
   require to == at + 1 or is_blank(line, at, to)
+  require every column in at + 1..to { not is_missing_letter(line, column) }
   require every cell in sign {
     cell.column == at and stands_for(cell.pattern, cell.role, line[at])
   }

@@ -102,3 +102,18 @@ test "a pupil can count a word's missing letters" {
   expect spelled_out("__ple") == "⠨⠤⠨⠤⠏⠇⠑"
   expect spelled_out("s____l") == "⠎⠨⠤⠨⠤⠨⠤⠨⠤⠇"
 }
+
+test "a row of underscores is one blank, or one for each if it's short and touches a letter" {
+  neighbours = ["", "b", "K", "4", " ", " b", "b ", "-", ")", ".....", "₹"]
+  for before in neighbours {
+    for after in neighbours {
+      touches_letter = before is "b" | "K" | " b" or after is "b" | "K" | "b "
+      for size in 1..=10 {
+        blanks = if touches_letter and size <= 4 { size } else { 1 }
+        with_one = spelled_out("{before}*{after}")
+        expect spelled_out("{before}{"_".repeat(size)}{after}")
+          == with_one.replace("⠐⠔", "⠨⠤".repeat(blanks))
+      }
+    }
+  }
+}
