@@ -12,8 +12,9 @@ test "a first visit shows a sample that runs onto a second sheet" {
 test "the key draws the signs that it describes" {
   tab = open_tab("/")
   tab.click("Reading the dots")
-  tints = List.filled_by(7, at => tab.count(css("dialog dt:nth-of-type({at + 1}) .tint")))
-  expect tints == [1, 2, 5, 1, 2, 0, 1]
+  tints = List.filled_by(8, at => tab.count(css("dialog dt:nth-of-type({at + 1}) .tint")))
+  expect tints == [1, 2, 5, 1, 2, 0, 0, 1]
+  expect tab.texts(css("dialog dt:nth-of-type(7) .print")) == ["b__k"]
   tab.click("Close")
   expect tab.count(css("dialog dt")) == 0
 }

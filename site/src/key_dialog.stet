@@ -11,7 +11,8 @@ const lessons = [
   ("I AM OK", "Three announce three words or more, and two cells end them."),
   ("32", "Digits borrow the cells of a to j, after a number sign."),
   ("3b", "So a letter sign keeps this from reading as 32."),
-  ("______", "A blank takes two cells, however long you type it."),
+  ("______", "A blank takes two cells."),
+  ("b__k", "Up to four underscores that touch a letter are a blank each."),
   ("₹", "A full cell stands in for a character that has no sign here."),
 ]
 

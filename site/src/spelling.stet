@@ -1,11 +1,16 @@
 // Spells print out as cells, a character at a time. Indicators are added afterward.
 import ./cells { Cell, Role, no_dots }
-import ./fidelity { has_no_lookalikes, is_blank, spells, stands_for, typed_cells }
+import ./fidelity {
+  has_no_lookalikes, is_blank, is_missing_letter, spells, stands_for, typed_cells,
+}
 import ./reading_on { has_whole_words }
 import ./signs { is_letter, is_space }
 
 // Four dots are still an ellipsis and a full stop.
 const fewest_dots_in_a_blank = 5
+
+// A longer row of underscores is room for an answer, as in "Name_____".
+const most_missing_letters = 4
 
 // Spells a line from the column `start` on. A run of spaces takes one cell, or none at either end.
 pub fn spell(line: [Char], start: Int = 0) -> List<Cell> {
@@ -20,8 +25,9 @@ pub fn spell(line: [Char], start: Int = 0) -> List<Cell> {
     invariant has_whole_words(spelled)
 
     spec done = typed_cells(spelled)
-    if blank_size(line[column..]) is some(size) {
+    if blank_size(line, column) is some(size) {
       blank = cells_of(signs.answer_blank, :punctuation, column, '_')
+      prove every cell in blank { cell.pattern is '⠨' | '⠤' }
       proof fidelity.spells_next_sign(done, blank, line, start, column, column + size)
       spelled.append(blank)
       column += size
@@ -66,11 +72,22 @@ fn run_size(chars: [Char], belongs: fn(Char) -> Bool) -> Int {
   chars.find_where(char => not belongs(char)) else chars.size
 }
 
-// A blank to fill in is a row of underscores or dots, and has one sign however long it is.
-fn blank_size(chars: [Char]) -> Int? {
-  claim if result is some(size) { is_blank(chars, 0, size) }
+// A blank to fill in is a row of underscores or dots, and has one sign however long it is. But each
+// letter that's missing from a word is a blank of its own, so that a pupil can count them.
+fn blank_size(line: [Char], column: Int) -> Int? {
+  claim if result is some(size) {
+    is_blank(line, column, column + size)
+      and (every later in column + 1..column + size { not is_missing_letter(line, later) })
+  }
 
-  if chars[0] == '_' { return run_size(chars, char => char == '_') }
+  chars = line[column..]
+  if chars[0] == '_' {
+    from = (line[..column].find_last_where(char => char != '_') else -1) + 1
+    to = column + run_size(chars, char => char == '_')
+    touches_letter = is_letter(char_at(line, from - 1)) or is_letter(char_at(line, to))
+    return if touches_letter and to - from <= most_missing_letters { 1 } else { to - column }
+  }
+
   size = run_size(chars, char => char is '.' | '…')
   dots = chars[..size].sum(char => if char == '…' { 3 } else { 1 })
   if dots >= fewest_dots_in_a_blank { size } else { none }

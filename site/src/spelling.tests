@@ -13,7 +13,7 @@ test "extra spaces cost no cells" {
   expect spelled_out("   ") == ""
 }
 
-test "a blank takes two cells, however it's typed" {
+test "a blank between words takes two cells, however it's typed" {
   expect spelled_out("a {each("_", "________", ".....", "……")} b") == "⠁ ⠨⠤ ⠃"
   expect spelled_out("a ___.") == "⠁ ⠨⠤⠲"
   expect spelled_out(each("a....", "a….")) == "⠁⠲⠲⠲⠲"
@@ -88,7 +88,7 @@ test "each quotation and apostrophe gets its own sign" (phrases: List<Phrase>, i
 }
 
 test "what comes before a line's words has no say in how they're spelled" {
-  skipped = each("#", "# ", ">", "> >", "a", "_").chars.list()
+  skipped = each("#", "# ", ">", "> >").chars.list()
   for first in ' '..='~' {
     for rest in ["", "a", "5", " a", "a'", `a"`, "_a", "_"] {
       words = "{first}{rest}"
