@@ -1,6 +1,7 @@
 // The saved handouts, the one that's open, and all that's worked out from it.
 import page
 import storage
+import widgets/toasts
 import ./flags { find_flags }
 import ./layout { Layout }
 import ./sample { sample }
@@ -19,6 +20,13 @@ pub live title = title_of(@text)
 pub live laid_out = Layout(@text, settings.paper)
 pub live flagged = find_flags(@text)
 pub live savings = find_savings(@laid_out)
+
+// The next save makes the slot readable again, but the notice stays until it's dismissed.
+task report_damage {
+  run while @saved.is_unreadable
+
+  toasts.show("Your saved handouts couldn’t be read.", kind: :error, duration: 0s)
+}
 
 fn latest_id() -> Text { @handouts.first()?.id else page.uuid() }
 
