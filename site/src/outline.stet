@@ -48,6 +48,32 @@ pub spec fn are_paragraphs_of(paragraphs: [Paragraph], lines: [List<Char>]) -> B
     })
 }
 
+// Whether `outer` is the nearest paragraph above `at` that has fewer marks, and isn't a heading.
+pub spec fn is_marked_inside(paragraphs: [Paragraph], outer: Int, at: Int) -> Bool {
+  0 <= outer < at < paragraphs.size
+    and paragraphs[outer].kind != :heading
+    and paragraphs[outer].marks < paragraphs[at].marks
+    and (every between in outer + 1..at { paragraphs[between].marks >= paragraphs[at].marks })
+}
+
+// A marked line is one level inside that paragraph. If it has none, it's inside nothing.
+pub spec fn follow_marks(paragraphs: [Paragraph]) -> Bool {
+  opaque
+
+  every at, paragraph in paragraphs {
+    if paragraph.marks > 0 {
+      paragraph.kind != :heading
+        and (every outer in 0..at {
+          if is_marked_inside(paragraphs, outer, at) {
+            paragraphs[outer].kind is :exercise(depth) and paragraph.kind.depth() == depth + 1
+          }
+        })
+        and (paragraph.kind.depth() == 0
+          or (any outer in 0..at { is_marked_inside(paragraphs, outer, at) }))
+    }
+  }
+}
+
 pub fn read_outline(text: Str) -> List<Paragraph> {
   // A heading always closes an exercise, so a teacher can overrule a wrong guess with one.
   claim every at in 1..result.size {
@@ -56,12 +82,14 @@ pub fn read_outline(text: Str) -> List<Paragraph> {
 
   // Each typed line that has any words is one paragraph.
   claim are_paragraphs_of(result, lines_of(text))
+  claim follow_marks(result)
 
   var paragraphs = List<Paragraph>(), nesting = Nesting {}, follows_gap = false
   lines = lines_of(text)
   for line, chars in lines {
     // No line so far has been lost.
     invariant are_paragraphs_of(paragraphs, lines[..line])
+    invariant follow_marks(paragraphs)
     invariant if paragraphs.last()?.kind == :heading { nesting.open.is_empty() }
 
     start = words_start(chars)
@@ -103,7 +131,14 @@ pub fn words_start(chars: [Char]) -> Int {
   if is_number_sign { start - 1 } else { start }
 }
 
-pub fn marks_of(chars: [Char]) -> Size { chars[..words_start(chars)].count(char => char == '>') }
+fn marks_of(chars: [Char]) -> Size {
+  claim result
+    == chars[..chars.find_where(char => not is_space(char) and char != '>') else chars.size].count(
+      char => char == '>'
+    )
+
+  chars[..words_start(chars)].count(char => char == '>')
+}
 
 fn is_heading(chars: [Char], start: Int) -> Bool { chars[..start].has('#') }
 
