@@ -37,7 +37,7 @@ pub spec fn spell_out(rows: [Row], lines: [List<Char>]) -> Bool {
 }
 
 // A paragraph's first row is at its level. In an exercise, those that run over are parts of it.
-spec fn is_at_level(kind: Kind, is_first: Bool, paragraph: Paragraph) -> Bool {
+pub spec fn is_at_level(kind: Kind, is_first: Bool, paragraph: Paragraph) -> Bool {
   if not is_first and paragraph.kind is :exercise(depth) {
     kind is :exercise(inner) and inner == depth + 1
   } else {
@@ -45,14 +45,30 @@ spec fn is_at_level(kind: Kind, is_first: Bool, paragraph: Paragraph) -> Bool {
   }
 }
 
-spec fn keep_levels(rows: [Row], paragraphs: [Paragraph]) -> Bool {
+// Whether the row at `at` is one of this paragraph's, and has the level and the tie that it should.
+pub spec fn is_row_of(rows: [Row], at: Int, paragraphs: [Paragraph], index: Int) -> Bool {
+  row = rows.get(at) else return false
+  paragraph = paragraphs.get(index) else return false
+  is_first = at == 0 or rows[at - 1].line != row.line
+  is_above_mark = index + 1 < paragraphs.size and paragraphs[index + 1].marks > 0
+  paragraph.line == row.line
+    and is_at_level(row.kind, is_first, paragraph)
+    and row.is_tied == (paragraph.marks > 0 or (is_above_mark and not is_first))
+}
+
+pub spec fn keep_levels(rows: [Row], paragraphs: [Paragraph]) -> Bool {
   opaque
 
-  every at, row in rows {
-    any paragraph in paragraphs {
-      paragraph.line == row.line
-        and is_at_level(row.kind, at == 0 or rows[at - 1].line != row.line, paragraph)
-    }
+  every at in 0..rows.size {
+    any index in 0..paragraphs.size { is_row_of(rows, at, paragraphs, index) }
+  }
+}
+
+pub spec fn have_rows(paragraphs: [Paragraph], rows: [Row]) -> Bool {
+  opaque
+
+  every paragraph in paragraphs {
+    any row in rows { row.line == paragraph.line }
   }
 }
 
@@ -64,7 +80,7 @@ pub type Layout {
 }
   claim every row in @rows { is_sound(row.cells, @paper.width) }
   claim read_as_paragraphs(cells_in(@rows))
-  claim keep_levels(@rows, @paragraphs)
+  claim keep_levels(@rows, @paragraphs) and have_rows(@paragraphs, @rows)
   claim covers(@sheets, @rows.size)
   claim every sheet in @sheets {
     0 <= sheet.from < sheet.to <= min(sheet.from + @paper.room(), @rows.size)
@@ -100,6 +116,7 @@ pub fn Layout.new(text: Str, paper: Paper) -> Layout {
 
     invariant read_as_paragraphs(cells_in(rows))
     invariant keep_levels(rows, paragraphs)
+    invariant have_rows(paragraphs[..at], rows)
 
     is_above_mark = at + 1 < paragraphs.size and paragraphs[at + 1].marks > 0
     added = rows_of(paragraph, margins_of(kinds, at), paper.width, is_above_mark: is_above_mark)
@@ -137,6 +154,15 @@ pub fn rows_of(
   claim read_as_paragraphs(cells_in(result))
   claim every row in result { row.line == paragraph.line }
   claim every at, row in result { is_at_level(row.kind, at == 0, paragraph) }
+  claim every at, row in result {
+    row.is_tied == (paragraph.marks > 0 or (is_above_mark and at > 0))
+  }
+
+  claim if paragraph.start == words_start(paragraph.chars)
+      and paragraph.start < paragraph.chars.size {
+    result.size > 0
+  }
+
   claim spells(
     cells_of_line(result, paragraph.line),
     paragraph.chars,

@@ -40,6 +40,7 @@ pub spec fn are_paragraphs_of(paragraphs: [Paragraph], lines: [List<Char>]) -> B
     0 <= paragraph.line < lines.size
       and paragraph.chars == lines[paragraph.line]
       and paragraph.start == words_start(paragraph.chars)
+      and paragraph.start < paragraph.chars.size
       and paragraph.marks == marks_of(paragraph.chars)
       and (every earlier in 0..at { paragraphs[earlier].line < paragraph.line })
   })
