@@ -20,6 +20,7 @@ pub fn spell(line: [Char], start: Int = 0) -> List<Cell> {
 
   var spelled = List<Cell>(), quotes = OpenQuotes {}, column = start
   while column < line.size {
+    // Nothing so far has been lost.
     invariant spells(typed_cells(spelled), line, start, column)
     invariant has_no_lookalikes(spelled)
     invariant has_whole_words(spelled)
@@ -33,6 +34,8 @@ pub fn spell(line: [Char], start: Int = 0) -> List<Cell> {
       column += size
     } else if is_space(line[column]) {
       end = column + run_size(line[column..], is_space)
+
+      // Spaces need no cells of their own.
       proof fidelity.spells_past_spaces(done, line, start, column, end)
       if column > start and end < line.size {
         spelled.push(Cell { pattern: no_dots, role: :space, column, print: ' ' })

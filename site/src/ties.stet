@@ -87,20 +87,17 @@ proof fn rows_are_tied(
     is_deeper(paragraphs, first, at)
   }
 
+  // The rows begin with the first line's, and the rest are tied to that.
   prove rows[from].line == paragraphs[first].line
   prove is_row_of(rows, from, paragraphs, first)
-  prove rows[from].kind == paragraphs[first].kind
   prove every at in from + 1..to {
     rows[at].is_tied and rows[at].kind.depth() > rows[from].kind.depth()
   }
 
+  // The next row begins a line that's either unmarked or no deeper, so the tie ends there.
   if to < rows.size {
-    prove rows[to].line > paragraphs[last].line
-    prove last + 1 < paragraphs.size
-    prove rows[to].line == paragraphs[last + 1].line
     prove is_row_of(rows, to, paragraphs, last + 1)
     if paragraphs[last + 1].marks > 0 { is_no_deeper(paragraphs, first, last + 1) }
-    prove not (rows[to].is_tied and rows[to].kind.depth() > rows[from].kind.depth())
   }
 }
 
@@ -109,8 +106,8 @@ proof fn is_deeper(paragraphs: [Paragraph], first: Int, at: Int) {
   claim paragraphs[first].kind is :exercise(depth) and paragraphs[at].kind.depth() > depth
   decreases at
 
+  // It's just inside `first`, or else inside a line that's deeper than that.
   outer = paragraphs[..at].find_last_where(above => above.marks < paragraphs[at].marks) else first
-  prove is_marked_inside(paragraphs, outer, at)
   if outer > first { is_deeper(paragraphs, first, outer) }
 }
 
