@@ -37,7 +37,7 @@ pub spec fn spell_out(rows: [Row], lines: [List<Char>]) -> Bool {
 }
 
 // A paragraph's first row is at its level. In an exercise, those that run over are parts of it.
-pub spec fn is_at_level(kind: Kind, is_first: Bool, paragraph: Paragraph) -> Bool {
+spec fn is_at_level(kind: Kind, is_first: Bool, paragraph: Paragraph) -> Bool {
   if not is_first and paragraph.kind is :exercise(depth) {
     kind is :exercise(inner) and inner == depth + 1
   } else {

@@ -3,7 +3,16 @@ import ./paper { Paper }
 import ./signs { is_supported }
 import ./trims { find_savings }
 
-const openings: List<Text> = ["", " ", "\n", "\n# ", "\n1. ", "\n(a) ", "\nA crow sat on the pot"]
+const openings: List<Text> = [
+  "",
+  " ",
+  "\n",
+  "\n# ",
+  "\n1. ",
+  "\n(a) ",
+  "\n>",
+  "\nA crow sat on the pot",
+]
 
 // If they differed at all, the marks would drift away from the words in front of them.
 test "the pieces join up to exactly what was typed" (parts: List<(u8, Text)>) {

@@ -106,12 +106,12 @@ test "on every paper, a trim is offered just when one row would save a sheet" {
 }
 
 const openings: List<Text> = [
-  "", "\n", "# ", "1. ", "Q2 ", "(a) ", "(i) ", "- ", "Exercise ", "A. ",
+  "", "\n", "# ", "1. ", "Q2 ", "(a) ", "(i) ", "- ", "Exercise ", "A. ", "> ", ">>",
 ]
 
 const vocabulary: List<Text> = [
   "a", "crow", "pebbles", "Nagpur", "GO", "B.", "3b", "1,000", "'the", "pot'", `"so"`, "why?",
-  "___", ".......", "₹", "extraordinarily-long-winded", "no!!!!!!!!!!!!!",
+  "___", "b__k", ".......", "₹", "extraordinarily-long-winded", "no!!!!!!!!!!!!!",
 ]
 
 // A handout that has only just run on to another sheet, since that's when a trim may help.
