@@ -14,7 +14,7 @@ pub view Advice() {
     <Flags/>
     if desk.savings.first() is some(easiest) {
       <Savings easiest={easiest}/>
-    } else if desk.laid_out.sheets.last() is some(last) {
+    } else if desk.laid_out.sides.last() is some(last) {
       <LastSheet used={last.to - last.from}/>
     }
   </div>
@@ -73,7 +73,7 @@ view FlagItem(flag: Flag, on.mend) {
 }
 
 view Savings(easiest: Saving) {
-  now = desk.laid_out.sheets.size
+  now = desk.laid_out.sides.size
   after = desk.savings.map(saving => saving.sheets).max() else now
   saved = (now - after) * settings.copies
 
@@ -122,7 +122,7 @@ view LastSheet(used: Int) {
   spare = desk.laid_out.paper.room() - used
 
   <p class="verdict">
-    if desk.laid_out.sheets.size == 1 {
+    if desk.laid_out.sides.size == 1 {
       <Icon name={icons.circle_check}/>
       "It fits on one sheet, with {spare.with_noun("line", "lines")} to spare."
     } else {

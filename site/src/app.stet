@@ -21,7 +21,7 @@ view Page() {
       </button>
       <button
         class="primary"
-        disabled={desk.laid_out.sheets.is_empty()}
+        disabled={desk.laid_out.sides.is_empty()}
         on.click={@is_copying = true}
       >
         <Icon name={icons.clipboard}/>"Get braille"

@@ -5,7 +5,7 @@ import widgets/dialog
 import widgets/tabs
 import widgets/toasts
 import ./desk
-import ./output { Format, handout_text, sheet_text }
+import ./output { Format, handout_text, side_text }
 
 action copy_braille(format: Format) {
   skip if running
@@ -55,8 +55,8 @@ pub view CopyDialog(on.close) {
     <tabs.Panel id="formats">
       <p class="muted">{purpose(@format)}</p>
       <div class="proofs" tabindex="0" role="group" aria-label="Braille text">
-        for index in 0..desk.laid_out.sheets.size {
-          <pre>{sheet_text(desk.laid_out, index, @format)}</pre>
+        for index in 0..desk.laid_out.sides.size {
+          <pre>{side_text(desk.laid_out, index, @format)}</pre>
         }
       </div>
     </tabs.Panel>

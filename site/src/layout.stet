@@ -76,20 +76,20 @@ pub type Layout {
   pub readonly paper: Paper,
   pub readonly paragraphs: List<Paragraph>,
   pub readonly rows: List<Row>,
-  pub readonly sheets: List<Span>,
+  pub readonly sides: List<Span>,
 }
   claim every row in @rows { is_sound(row.cells, @paper.width) }
   claim read_as_paragraphs(cells_in(@rows))
   claim keep_levels(@rows, @paragraphs) and have_rows(@paragraphs, @rows)
-  claim covers(@sheets, @rows.size)
-  claim every sheet in @sheets {
-    0 <= sheet.from < sheet.to <= min(sheet.from + @paper.room(), @rows.size)
+  claim covers(@sides, @rows.size)
+  claim every side in @sides {
+    0 <= side.from < side.to <= min(side.from + @paper.room(), @rows.size)
   }
-  claim every sheet in @sheets {
-    splits_nothing(@rows.map(row => row.level()), @paper.room(), sheet.to)
+  claim every side in @sides {
+    splits_nothing(@rows.map(row => row.level()), @paper.room(), side.to)
   }
-  claim every sheet in @sheets {
-    wastes_nothing(@rows.map(row => row.level()), @paper.room(), sheet.from, sheet.to)
+  claim every side in @sides {
+    wastes_nothing(@rows.map(row => row.level()), @paper.room(), side.from, side.to)
   }
 
 pub fn Layout.new(text: Str, paper: Paper) -> Layout {
@@ -124,8 +124,8 @@ pub fn Layout.new(text: Str, paper: Paper) -> Layout {
     rows.append(added)
   }
 
-  sheets = paginate(rows.map(row => row.level()), paper.room())
-  Layout { paper, paragraphs, rows, sheets }
+  sides = paginate(rows.map(row => row.level()), paper.room())
+  Layout { paper, paragraphs, rows, sides }
 }
 
 // Each level of an exercise starts two cells further in. Every row that runs over starts further in
@@ -189,17 +189,17 @@ pub fn rows_of(
   rows
 }
 
-// Every line that's embossed on a sheet, from the top, including any number at its foot.
+// Every line that's embossed on a side, from the top, including any number at its foot.
 pub fn Layout.embossed(self, index: Int) -> List<List<Cell>> {
-  require 0 <= index < @sheets.size
+  require 0 <= index < @sides.size
   claim result.size <= @paper.height
   claim every line in result { is_sound(line, @paper.width) }
-  claim cells_in(@rows[@sheets[index].from..@sheets[index].to]).is_prefix_of(result)
+  claim cells_in(@rows[@sides[index].from..@sides[index].to]).is_prefix_of(result)
   claim result.size
-    == if @paper.is_numbered { @paper.height } else { @sheets[index].to - @sheets[index].from }
+    == if @paper.is_numbered { @paper.height } else { @sides[index].to - @sides[index].from }
 
-  sheet = @sheets[index]
-  var lines = @rows[sheet.from..sheet.to].map(row => row.cells)
+  side = @sides[index]
+  var lines = @rows[side.from..side.to].map(row => row.cells)
   if @paper.is_numbered {
     lines.grow_by(@paper.room() - lines.size, [])
     lines.push(number_row(index + 1, @paper.width))

@@ -4,7 +4,7 @@ const small = Paper { width: 20, height: 5 }
 
 fn sheets(text: Str, paper: Paper = small) -> List<List<Text>> {
   laid_out = Layout(text, paper)
-  List.filled_by(laid_out.sheets.size, index => laid_out.embossed(index).map(line => dots(line)))
+  List.filled_by(laid_out.sides.size, index => laid_out.embossed(index).map(line => dots(line)))
 }
 
 test "prose is indented on its first row, and an exercise on its later ones" {
@@ -41,8 +41,8 @@ test "a typed exercise that fits on a sheet is on one" (exercises: List<List<Wor
 
   laid_out = Layout(lines.join("\n"), Paper { width: 20, height: 8 })
   for exercise in typed {
-    rows_on_each = laid_out.sheets.map(sheet => {
-      laid_out.rows[sheet.from..sheet.to].count(row => exercise.from <= row.line < exercise.to)
+    rows_on_each = laid_out.sides.map(side => {
+      laid_out.rows[side.from..side.to].count(row => exercise.from <= row.line < exercise.to)
     })
 
     expect rows_on_each.sum() > 8 or rows_on_each.count(rows => rows > 0) == 1

@@ -25,8 +25,8 @@ pub fn mark_up(text: Str, layout: Layout, flags: [Flag], savings: [Saving]) -> L
     for place in flag.places { paint(edit lines, place, :flagged) }
   }
 
-  for index in 1..layout.sheets.size {
-    row = layout.rows[layout.sheets[index].from]
+  for index in 1..layout.sides.size {
+    row = layout.rows[layout.sides[index].from]
     lines[row.line].pieces[row.cells[0].column].starts_sheet = index + 1
   }
 

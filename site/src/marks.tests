@@ -96,8 +96,8 @@ fn expect_none_split(lines: [Line], paper: Paper) {
     }
 
     if to == from + 1 { continue }
-    rows_on_each = laid_out.sheets.map(sheet => {
-      laid_out.rows[sheet.from..sheet.to].count(row => from <= row.line < to)
+    rows_on_each = laid_out.sides.map(side => {
+      laid_out.rows[side.from..side.to].count(row => from <= row.line < to)
     })
 
     expect rows_on_each.sum() > room or rows_on_each.count(rows => rows > 0) == 1

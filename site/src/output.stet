@@ -25,22 +25,22 @@ pub proof fn ascii_is_unambiguous(one: Pattern, other: Pattern) {
   claim (ascii_of(one) == ascii_of(other)) == (one == other)
 }
 
-// Whether an embosser, which has only the text, can fit it on a sheet. Every line has been ended,
+// Whether an embosser, which has only the text, can fit it on a side. Every line has been ended,
 // and every character but a carriage return takes a cell.
-spec fn fits(sheet: [u8], paper: Paper) -> Bool {
+spec fn fits(side: [u8], paper: Paper) -> Bool {
   opaque
 
-  lines = sheet.parts('\n')
+  lines = side.parts('\n')
   1 <= lines.size <= paper.height + 1
     and lines[lines.size - 1].is_empty()
     and (every line in lines { utf8_chars(line).count(code => code != '\r') <= paper.width })
 }
 
-// Whether a sheet's text has just these lines, with a character for each cell.
-spec fn has_lines(sheet: [u8], lines: [List<Cell>], format: Format) -> Bool {
+// Whether a side's text has just these lines, with a character for each cell.
+spec fn has_lines(side: [u8], lines: [List<Cell>], format: Format) -> Bool {
   opaque
 
-  written = sheet.parts('\n')
+  written = side.parts('\n')
   written.size == lines.size + 1
     and written[lines.size].is_empty()
     and (every at, line in lines {
@@ -63,8 +63,8 @@ fn line_text(line: [Cell], format: Format) -> Text {
   }
 }
 
-pub fn sheet_text(layout: Layout, index: Int, format: Format) -> Text {
-  require 0 <= index < layout.sheets.size
+pub fn side_text(layout: Layout, index: Int, format: Format) -> Text {
+  require 0 <= index < layout.sides.size
   claim has_lines(result, layout.embossed(index), format)
   claim fits(result, layout.paper)
   claim not result.bytes.has('\u{c}')
@@ -84,42 +84,42 @@ pub fn sheet_text(layout: Layout, index: Int, format: Format) -> Text {
   text
 }
 
-// A form feed goes between sheets. There's none after the last, where it might feed out a blank
+// A form feed goes between sides. There's none after the last, where it might feed out a blank
 // one.
 pub fn handout_text(layout: Layout, format: Format) -> Text {
-  claim every sheet in result.parts('\u{c}') { fits(sheet, layout.paper) }
-  claim result.parts('\u{c}').size == max(layout.sheets.size, 1)
-  claim every index in 0..layout.sheets.size {
+  claim every side in result.parts('\u{c}') { fits(side, layout.paper) }
+  claim result.parts('\u{c}').size == max(layout.sides.size, 1)
+  claim every index in 0..layout.sides.size {
     has_lines(result.parts('\u{c}')[index], layout.embossed(index), format)
   }
 
-  List.filled_by(layout.sheets.size, index => sheet_text(layout, index, format)).join(form_feed)
+  List.filled_by(layout.sides.size, index => side_text(layout, index, format)).join(form_feed)
 }
 
-proof fn has_one_more_line(sheet: [u8], lines: [List<Cell>], at: Int, words: Str, format: Format) {
-  require 0 <= at < lines.size and has_lines(sheet, lines[..at], format)
+proof fn has_one_more_line(side: [u8], lines: [List<Cell>], at: Int, words: Str, format: Format) {
+  require 0 <= at < lines.size and has_lines(side, lines[..at], format)
   require utf8_chars(words) == codes_of(lines[at], format) and not words.bytes.has('\n')
-  claim has_lines(sheet + (words + format.line_end), lines[..at + 1], format)
+  claim has_lines(side + (words + format.line_end), lines[..at + 1], format)
 
   ending = if format == :ascii { "\r" } else { "" }
   line = words + ending
   utf8_chars_join(words, ending)
-  prove sheet + (words + format.line_end) == sheet + line + ['\n'] + ""
-  parts_join(sheet + line, '\n', "")
-  fills_last_line(sheet, line)
+  prove side + (words + format.line_end) == side + line + ['\n'] + ""
+  parts_join(side + line, '\n', "")
+  fills_last_line(side, line)
 }
 
-proof fn fills_last_line(sheet: [u8], line: [u8]) {
+proof fn fills_last_line(side: [u8], line: [u8]) {
   require not line.has('\n')
 
-  spec written = sheet.parts('\n')
+  spec written = side.parts('\n')
   claim written.size > 0
-  claim (sheet + line).parts('\n')
+  claim (side + line).parts('\n')
     == written[..written.size - 1] + [written[written.size - 1] + line]
 }
 
-proof fn short_lines_fit(sheet: [u8], lines: [List<Cell>], format: Format, paper: Paper) {
-  require has_lines(sheet, lines, format)
+proof fn short_lines_fit(side: [u8], lines: [List<Cell>], format: Format, paper: Paper) {
+  require has_lines(side, lines, format)
   require lines.size <= paper.height and (every line in lines { line.size <= paper.width })
-  claim fits(sheet, paper)
+  claim fits(side, paper)
 }

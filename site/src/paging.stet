@@ -1,4 +1,4 @@
-// Decides where each sheet ends, from the level of each row.
+// Decides where each side of paper ends, from the level of each row.
 import ./outline { Kind }
 
 // The rows from `from` up to, but not including, `to`.
@@ -31,7 +31,7 @@ pub spec fn is_tied_together(rows: [Level], from: Int, to: Int) -> Bool {
     and not (to < rows.size and rows[to].is_tied and is_inside(rows[to], rows[from]))
 }
 
-// Whether a sheet can end before the row `end` without splitting either of those, if it fits on
+// Whether a side can end before the row `end` without splitting either of those, if it fits on
 // one.
 pub spec fn splits_nothing(rows: [Level], room: Int, end: Int) -> Bool {
   every from in 0..end {
@@ -41,48 +41,46 @@ pub spec fn splits_nothing(rows: [Level], room: Int, end: Int) -> Bool {
   }
 }
 
-// Whether every row is on just one sheet, in order.
-pub spec fn covers(sheets: [Span], row_count: Int) -> Bool {
-  if sheets.is_empty() { return row_count == 0 }
-  sheets[0].from == 0
-    and sheets[sheets.size - 1].to == row_count
-    and (every at in 1..sheets.size { sheets[at].from == sheets[at - 1].to })
+// Whether every row is on just one side, in order.
+pub spec fn covers(sides: [Span], row_count: Int) -> Bool {
+  if sides.is_empty() { return row_count == 0 }
+  sides[0].from == 0
+    and sides[sides.size - 1].to == row_count
+    and (every at in 1..sides.size { sides[at].from == sides[at - 1].to })
 }
 
-// Whether what follows a sheet couldn't have gone on it. This says nothing about a heading.
+// Whether what follows a side couldn't have gone on it. This says nothing about a heading.
 pub spec fn wastes_nothing(rows: [Level], room: Int, from: Int, to: Int) -> Bool {
   if not (0 <= to < rows.size and room > 0) { return to == rows.size }
   rows[to].kind == :heading or exercise_end(rows, to) - from > room
 }
 
-// `room` is the number of rows that a sheet holds.
+// `room` is the number of rows that a side holds.
 pub fn paginate(rows: [Level], room: Int) -> List<Span> {
   proved require room > 0
   claim covers(result, rows.size)
-  claim every sheet in result {
-    0 <= sheet.from < sheet.to <= min(sheet.from + room, rows.size)
-  }
+  claim every side in result { 0 <= side.from < side.to <= min(side.from + room, rows.size) }
 
-  claim every sheet in result { splits_nothing(rows, room, sheet.to) }
-  claim every sheet in result { wastes_nothing(rows, room, sheet.from, sheet.to) }
+  claim every side in result { splits_nothing(rows, room, side.to) }
+  claim every side in result { wastes_nothing(rows, room, side.from, side.to) }
 
-  var sheets = List<Span>(), from = 0
+  var sides = List<Span>(), from = 0
   while from < rows.size {
-    to = sheet_end(rows, from, room)
-    sheets.push(Span { from, to })
+    to = side_end(rows, from, room)
+    sides.push(Span { from, to })
     from = to
   }
 
-  sheets
+  sides
 }
 
-fn sheet_end(rows: [Level], from: Int, room: Int) -> Int {
+fn side_end(rows: [Level], from: Int, room: Int) -> Int {
   proved require 0 <= from < rows.size and room > 0
   claim from < result <= min(from + room, rows.size)
   claim splits_nothing(rows, room, result) and wastes_nothing(rows, room, from, result)
 
   for at in from + 1..rows.size {
-    // Whatever has begun, and fits on a sheet, will end on this one.
+    // Whatever has begun, and fits on a side, will end on this one.
     invariant every start in 0..at {
       every end in 0..=rows.size {
         is_whole = is_exercise(rows, start, end) or is_tied_together(rows, start, end)
@@ -96,7 +94,7 @@ fn sheet_end(rows: [Level], from: Int, room: Int) -> Int {
   rows.size
 }
 
-// The end of the rows that have to share a sheet with the one at `at`.
+// The end of the rows that have to share a side with the one at `at`.
 fn kept_end(rows: [Level], at: Int, room: Int) -> Int {
   proved require 0 <= at < rows.size and room > 0
   claim result > at
@@ -111,7 +109,7 @@ fn kept_end(rows: [Level], at: Int, room: Int) -> Int {
 }
 
 // The end of the exercise or part that begins at `at`, or of its marked lines if only they fit on a
-// sheet. This is none for a row that shouldn't be the last on a sheet: a heading, or else the first
+// side. This is none for a row that shouldn't be the last on a side: a heading, or else the first
 // row of an exercise that's too long for one.
 fn whole_end(rows: [Level], at: Int, room: Int) -> Int? {
   proved require 0 <= at < rows.size

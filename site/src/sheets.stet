@@ -18,24 +18,24 @@ pub view Sheets() {
   shape = F64(paper.width * cell_width) / F64(paper.height * row_height)
 
   <div class="sheets" style.--cells={paper.width} style.--shape={shape}>
-    for index in 0..desk.laid_out.sheets.size {
+    for index in 0..desk.laid_out.sides.size {
       <Sheet layout={desk.laid_out} index={index}/>
     }
-    if desk.laid_out.sheets.is_empty() {
+    if desk.laid_out.sides.is_empty() {
       <p class="empty">"Type or paste a handout, and its braille will appear here."</p>
     }
   </div>
 }
 
 view Sheet(layout: Layout, index: Int) {
-  span = layout.sheets.get(index) else return
+  span = layout.sides.get(index) else return
   paper = layout.paper
   used = span.to - span.from
   spare = paper.room() - used
 
   <article class="sheet" id="sheet-{index + 1}" aria-label="Sheet {index + 1}">
     <header>
-      <h3>"Sheet {index + 1} of {layout.sheets.size}"</h3>
+      <h3>"Sheet {index + 1} of {layout.sides.size}"</h3>
       <span>"{used} of {paper.room()} lines"</span>
     </header>
     for at, row in layout.rows[span.from..span.to] key at {

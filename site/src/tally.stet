@@ -5,7 +5,7 @@ import ./paper_picker { PaperPicker }
 import ./settings
 
 pub view Tally() {
-  count = desk.laid_out.sheets.size
+  count = desk.laid_out.sides.size
   paper = desk.laid_out.paper
 
   <div class="tally">

@@ -1,4 +1,4 @@
-// Joins the claims about marks, rows and sheets into one promise about what was typed.
+// Joins the claims about marks, rows and sides into one promise about what was typed.
 import ./layout { Layout, Row, have_rows, is_row_of, keep_levels }
 import ./outline { Paragraph, follow_marks, is_marked_inside }
 import ./paging { is_tied_together }
@@ -24,7 +24,7 @@ spec fn are_rows_of(rows: [Row], from: Int, to: Int, first_line: Int, last_line:
     and (every at, row in rows { (from <= at < to) == (first_line <= row.line <= last_line) })
 }
 
-// A line and all that's marked as inside it are never split, if they fit on one sheet.
+// A line and all that's marked as inside it are never split, if they fit on one side.
 pub proof fn marked_lines_are_never_split(
   text: Str,
   paper: Paper,
@@ -43,7 +43,7 @@ pub proof fn marked_lines_are_never_split(
         layout.paragraphs[last].line,
       )
       and to - from <= paper.room() {
-    every sheet in layout.sheets { not (from < sheet.to < to) }
+    every side in layout.sides { not (from < side.to < to) }
   }
 
   if Layout(text, paper) returns layout

@@ -21,7 +21,7 @@ pub data Saving { trims: List<Trim>, sheets: Int }
 // Each paragraph that could save a sheet by itself, easiest first. If there's none, a few may still
 // do it together.
 pub fn find_savings(layout: Layout) -> List<Saving> {
-  if layout.sheets.size < 2 { return [] }
+  if layout.sides.size < 2 { return [] }
   kinds = layout.paragraphs.map(paragraph => paragraph.kind)
   var savings = List<Saving>(), smallest = List<Trim>()
   for at, paragraph in layout.paragraphs {
@@ -59,7 +59,7 @@ fn saving_from(layout: Layout, trims: [Trim]) -> Saving? {
   }
 
   sheets = paginate(levels, layout.paper.room()).size
-  if sheets < layout.sheets.size { Saving { trims, sheets } } else { none }
+  if sheets < layout.sides.size { Saving { trims, sheets } } else { none }
 }
 
 // The least that would save one row, and then two, as far as those are small.

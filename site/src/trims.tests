@@ -65,7 +65,7 @@ const samples: List<Text> = [
 fn sheets_after(text: Str, cuts: [Extract], paper: Paper) -> Int {
   var lines = lines_of(text)
   for cut in cuts { lines[cut.line].remove_range(cut.from, cut.to) }
-  Layout(lines.map(line => text_of(line)).join("\n"), paper).sheets.size
+  Layout(lines.map(line => text_of(line)).join("\n"), paper).sides.size
 }
 
 // Cuts the marked words of each saving, as the teacher would, and counts the sheets again.
@@ -74,7 +74,7 @@ fn checked_savings(text: Str, paper: Paper) -> List<Saving> {
   found = find_savings(before)
   for saving in found {
     expect sheets_after(text, saving.trims.map(trim => trim.cut), paper) == saving.sheets
-    expect saving.sheets < before.sheets.size and 1 <= saving.trims.size <= 3
+    expect saving.sheets < before.sides.size and 1 <= saving.trims.size <= 3
   }
 
   found
@@ -118,7 +118,7 @@ const vocabulary: List<Text> = [
 fn overflowing(seed: Int, paper: Paper) -> Text {
   var dice = random.new(seed), text = ""
   full_sheets = 1 + dice.below(2)
-  while Layout(text, paper).sheets.size <= full_sheets {
+  while Layout(text, paper).sides.size <= full_sheets {
     text.add(openings[dice.below(openings.size)])
     for _ in 0..=dice.below(paper.width / 2) {
       text.add("{vocabulary[dice.below(vocabulary.size)]} ")

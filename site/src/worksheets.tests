@@ -224,8 +224,8 @@ fn expect_nothing_split(items: [Item], paper: Paper) {
     some(:exercise(level)) = question.kind else continue
     var to = from + 1
     while to < items.size and (items[to].kind?.depth() else level + 1) > level { to += 1 }
-    rows_on_each = laid_out.sheets.map(sheet => {
-      laid_out.rows[sheet.from..sheet.to].count(row => from <= row.line < to)
+    rows_on_each = laid_out.sides.map(side => {
+      laid_out.rows[side.from..side.to].count(row => from <= row.line < to)
     })
 
     expect rows_on_each.sum() > room or rows_on_each.count(rows => rows > 0) == 1
