@@ -14,8 +14,8 @@ pub view Advice() {
     <Flags/>
     if desk.savings.first() is some(easiest) {
       <Savings easiest={easiest}/>
-    } else if desk.laid_out.sides.last() is some(last) {
-      <LastSheet used={last.to - last.from}/>
+    } else if not desk.laid_out.sides.is_empty() {
+      <LastSheet used={desk.laid_out.rows_on_last_sheet()}/>
     }
   </div>
 }
@@ -73,7 +73,7 @@ view FlagItem(flag: Flag, on.mend) {
 }
 
 view Savings(easiest: Saving) {
-  now = desk.laid_out.sides.size
+  now = desk.laid_out.sheet_count()
   after = desk.savings.map(saving => saving.sheets).max() else now
   saved = (now - after) * settings.copies
 
@@ -119,10 +119,11 @@ fn quote(cut: Extract) -> (Text, Text)? {
 }
 
 view LastSheet(used: Int) {
-  spare = desk.laid_out.paper.room() - used
+  paper = desk.laid_out.paper
+  spare = paper.room() * paper.sides_per_sheet() - used
 
   <p class="verdict">
-    if desk.laid_out.sides.size == 1 {
+    if desk.laid_out.sheet_count() == 1 {
       <Icon name={icons.circle_check}/>
       "It fits on one sheet, with {spare.with_noun("line", "lines")} to spare."
     } else {

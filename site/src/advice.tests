@@ -1,5 +1,6 @@
 import test_tabs { css }
-import ./page_helpers { filler, tab_with }
+import ./helpers { hellos }
+import ./page_helpers { filler, flip_switch, tab_with, two_sided_tab }
 
 with test_tabs
 
@@ -62,4 +63,31 @@ test "Undo is withdrawn once it would lose newer typing" {
   expect tab.is_visible("Undo")
   tab.type("Handout text", "Rs 5 each")
   expect not tab.is_visible("Undo")
+}
+
+const story = "Read the story of the thirsty crow again."
+
+test "on both sides, a trim that saves a whole sheet is suggested" {
+  tab = two_sided_tab(hellos(9) + story)
+  expect tab.texts(css(".savings h2")) == ["One small trim would fit this on 1 sheet"]
+  expect tab.has_text(css(".savings > p"), "Shorten this to save 12 sheets in all.")
+  expect tab.texts(css(".savings mark")) == ["again"]
+}
+
+test "a trim that saves only a side isn't suggested" {
+  tab = two_sided_tab(hellos(each(4, 14)) + story)
+  expect tab.count(css(".savings, .trim")) == 0
+  flip_switch(tab)
+  expect tab.texts(css(".savings mark")) == ["again"]
+}
+
+test "the note about the last sheet counts the lines on both its sides" {
+  tab = two_sided_tab(hellos(3))
+  expect tab.texts(css(".verdict")) == ["It fits on one sheet, with 7 lines to spare."]
+  tab.type("Handout text", hellos(9))
+  expect tab.texts(css(".verdict")) == ["It fits on one sheet, with 1 line to spare."]
+  for (lines, on_last_sheet) in [(12, 2), (18, 8), (23, 3)] {
+    tab.type("Handout text", hellos(lines))
+    expect tab.has_text(css(".verdict"), "The last sheet has {on_last_sheet} lines.")
+  }
 }

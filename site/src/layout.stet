@@ -189,6 +189,17 @@ pub fn rows_of(
   rows
 }
 
+pub fn Layout.sheet_count(self) -> Int { @paper.sheets_for(@sides.size) }
+
+// The sides that have braille.
+pub fn Layout.side_count(self) -> Int { @sides.count(side => side.from < side.to) }
+
+pub fn Layout.rows_on_last_sheet(self) -> Int {
+  require @sides.size > 0
+
+  @rows.size - @sides[(@sheet_count() - 1) * @paper.sides_per_sheet()].from
+}
+
 // Every line that's embossed on a side, from the top, including any number at its foot.
 pub fn Layout.embossed(self, index: Int) -> List<List<Cell>> {
   require 0 <= index < @sides.size

@@ -4,10 +4,22 @@ import json { Json }
 pub type Width = Int where 20 <= it <= 48, "Choose from 20 to 48 cells."
 pub type Height = Int where 5 <= it <= 40, "Choose from 5 to 40 lines."
 
-pub data Paper { width: Width = 40, height: Height = 25, is_numbered: Bool = false }
+pub data Paper {
+  width: Width = 40,
+  height: Height = 25,
+  is_numbered: Bool = false,
+  is_two_sided: Bool = false,
+}
 Paper is Json
 
-// The lines of a sheet that are left for the handout, since a sheet's number takes the last one.
+// The lines of a side that are left for the handout, since a side's number takes the last one.
 pub fn Paper.room(self) -> Int {
   if @is_numbered { @height - 1 } else { @height }
 }
+
+pub fn Paper.sides_per_sheet(self) -> Int {
+  if @is_two_sided { 2 } else { 1 }
+}
+
+// The sheets that one copy takes. It begins on a fresh one, so a last front takes a whole sheet.
+pub fn Paper.sheets_for(self, sides: Size) -> Int { sides.ceil_div(@sides_per_sheet()) }

@@ -11,6 +11,7 @@ table Preset | title: Str    | width: Width | height: Height {
 
 pub view PaperPicker() {
   chosen = settings.paper
+  side = if chosen.is_two_sided { "side" } else { "sheet" }
 
   <menus.Popover id="paper" popup_label="Paper">
     view label() {
@@ -43,10 +44,10 @@ pub view PaperPicker() {
         />
       </label>
       <label>
-        "{chosen.height} lines on a sheet"
+        "{chosen.height} lines on a {side}"
         <input
           type="range"
-          aria-label="Lines on a sheet"
+          aria-label="Lines on a {side}"
           min="5"
           max="40"
           value={chosen.height}
@@ -61,7 +62,16 @@ pub view PaperPicker() {
           checked={chosen.is_numbered}
           on.change={settings.set_paper(Paper { ..chosen, is_numbered: checked })}
         />
-        "Number each sheet on its last line"
+        "Number each {side} on its last line"
+      </label>
+      <label>
+        <input
+          type="checkbox"
+          role="switch"
+          checked={chosen.is_two_sided}
+          on.change={settings.set_paper(Paper { ..chosen, is_two_sided: checked })}
+        />
+        "Emboss on both sides"
       </label>
     </div>
   </menus.Popover>

@@ -5,12 +5,15 @@ import ./paper_picker { PaperPicker }
 import ./settings
 
 pub view Tally() {
-  count = desk.laid_out.sides.size
+  count = desk.laid_out.sheet_count()
   paper = desk.laid_out.paper
 
   <div class="tally">
     <div class="sum">
       <h2 aria-live="polite">{count.with_noun("sheet", "sheets")}</h2>
+      if paper.is_two_sided {
+        <span class="sides">"({desk.laid_out.side_count().with_noun("side", "sides")})"</span>
+      }
       "×"
       <input
         aria-label="Copies"
@@ -24,7 +27,7 @@ pub view Tally() {
       <strong>"{(count * settings.copies).with_commas()} in all"</strong>
     </div>
     <nav aria-label="Go to a sheet">
-      for index in 0..count {
+      for index in 0..desk.laid_out.sides.size {
         <button
           class="plain"
           aria-label="Go to sheet {index + 1}"

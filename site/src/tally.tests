@@ -1,9 +1,10 @@
 import test_tabs { BrowserTab, css }
-import ./page_helpers { filler, tab_with }
+import ./helpers { hellos }
+import ./page_helpers { filler, flip_switch, tab_with, two_sided_tab }
 
 with test_tabs
 
-fn figures(tab: BrowserTab) -> List<Text> { tab.texts(css(".sum h2, .sum strong")) }
+fn figures(tab: BrowserTab) -> List<Text> { tab.texts(css(".sum h2, .sum .sides, .sum strong")) }
 
 test "the paper is counted for the whole class" {
   tab = tab_with(filler(25))
@@ -55,4 +56,36 @@ test "a sheet's number isn't counted as a line to spare" {
   tab.click("Number each sheet on its last line")
   expect tab.texts(css(".sheet header span, .spare")) == ["20 of 24 lines", "4 lines to spare"]
   expect tab.texts(css(".verdict")) == ["It fits on one sheet, with 4 lines to spare."]
+}
+
+test "on both sides, the tally gives sheets and sides, and each copy begins on a fresh sheet" {
+  tab = two_sided_tab(hellos(10))
+  expect figures(tab) == ["1 sheet", "(2 sides)", "12 in all"]
+  tab.type("Handout text", hellos(1))
+  expect figures(tab) == ["1 sheet", "(1 side)", "12 in all"]
+  tab.type("Handout text", "")
+  expect figures(tab) == ["0 sheets", "(0 sides)", "0 in all"]
+  tab.type("Handout text", hellos(11))
+  expect figures(tab) == ["2 sheets", "(3 sides)", "24 in all"]
+  flip_switch(tab)
+  expect figures(tab) == ["3 sheets", "36 in all"]
+}
+
+test "older settings keep their values with the switch off, and then it's remembered" {
+  tab = tab_with(hellos(1))
+  older = `{"paper":{"width":30,"height":27,"is_numbered":true},"copies":20}`
+  tab.store(:local, "settings", older)
+  tab.reload()
+  expect tab.value("Copies") == "20"
+  tab.click("30 cells × 27 lines")
+  expect tab.is_checked("Number each sheet on its last line")
+  expect not tab.is_checked("Emboss on both sides")
+
+  tab.click("Emboss on both sides")
+  tab.click("A5")
+  tab.reload()
+  tab.click("20 cells × 18 lines")
+  expect tab.is_checked("Emboss on both sides")
+  expect tab.is_checked("Number each side on its last line")
+  expect tab.value("Lines on a side") == "18" and tab.value("Copies") == "20"
 }

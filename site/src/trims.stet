@@ -21,7 +21,7 @@ pub data Saving { trims: List<Trim>, sheets: Int }
 // Each paragraph that could save a sheet by itself, easiest first. If there's none, a few may still
 // do it together.
 pub fn find_savings(layout: Layout) -> List<Saving> {
-  if layout.sides.size < 2 { return [] }
+  if layout.sheet_count() < 2 { return [] }
   kinds = layout.paragraphs.map(paragraph => paragraph.kind)
   var savings = List<Saving>(), smallest = List<Trim>()
   for at, paragraph in layout.paragraphs {
@@ -58,8 +58,8 @@ fn saving_from(layout: Layout, trims: [Trim]) -> Saving? {
     for row in rows[..kept] { levels.push(row.level()) }
   }
 
-  sheets = paginate(levels, layout.paper.room()).size
-  if sheets < layout.sides.size { Saving { trims, sheets } } else { none }
+  sheets = layout.paper.sheets_for(paginate(levels, layout.paper.room()).size)
+  if sheets < layout.sheet_count() { Saving { trims, sheets } } else { none }
 }
 
 // The least that would save one row, and then two, as far as those are small.

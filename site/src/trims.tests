@@ -65,7 +65,7 @@ const samples: List<Text> = [
 fn sheets_after(text: Str, cuts: [Extract], paper: Paper) -> Int {
   var lines = lines_of(text)
   for cut in cuts { lines[cut.line].remove_range(cut.from, cut.to) }
-  Layout(lines.map(line => text_of(line)).join("\n"), paper).sides.size
+  Layout(lines.map(line => text_of(line)).join("\n"), paper).sheet_count()
 }
 
 // Cuts the marked words of each saving, as the teacher would, and counts the sheets again.
@@ -74,7 +74,7 @@ fn checked_savings(text: Str, paper: Paper) -> List<Saving> {
   found = find_savings(before)
   for saving in found {
     expect sheets_after(text, saving.trims.map(trim => trim.cut), paper) == saving.sheets
-    expect saving.sheets < before.sides.size and 1 <= saving.trims.size <= 3
+    expect saving.sheets < before.sheet_count() and 1 <= saving.trims.size <= 3
   }
 
   found
@@ -83,15 +83,16 @@ fn checked_savings(text: Str, paper: Paper) -> List<Saving> {
 test "making a saving's cuts really leaves the sheets that it says" (picks: List<u8>) {
   text = picks.first_items(20).map(pick => samples[Int(pick) % samples.size]).join("\n")
   _ = checked_savings(text, small)
+  _ = checked_savings(text, Paper { ..small, is_two_sided: true })
 }
 
 test "on every paper, a trim is offered just when one row would save a sheet" {
   set_time_limit(120s)
-  (width, is_numbered) = (each(20..=48), each(false, true))
+  (width, is_numbered, is_two_sided) = (each(20..=48), each(false, true), each(false, true))
   for height in 5..=40 {
-    paper = Paper { width, height, is_numbered }
-    full_sheet =
-      "{"x".repeat(width - 2)} y" + "\na".repeat(height - (if is_numbered { 3 } else { 2 }))
+    paper = Paper { width, height, is_numbered, is_two_sided }
+    rows = (if is_numbered { height - 1 } else { height }) * (if is_two_sided { 2 } else { 1 })
+    full_sheet = "{"x".repeat(width - 2)} y" + "\na".repeat(rows - 2)
     trim = Trim {
       cut: Extract { line: 0, from: width - 2, to: width },
       words: 1,
@@ -118,7 +119,7 @@ const vocabulary: List<Text> = [
 fn overflowing(seed: Int, paper: Paper) -> Text {
   var dice = random.new(seed), text = ""
   full_sheets = 1 + dice.below(2)
-  while Layout(text, paper).sides.size <= full_sheets {
+  while Layout(text, paper).sheet_count() <= full_sheets {
     text.add(openings[dice.below(openings.size)])
     for _ in 0..=dice.below(paper.width / 2) {
       text.add("{vocabulary[dice.below(vocabulary.size)]} ")
@@ -185,4 +186,12 @@ test "a trim counts on marked lines moving with the line above" {
   found = savings([wall, "a", exercise, "(e) x"])
   expect found.map(saving => (saving.trims[0].cut.line, saving.sheets)) == [(0, 2)]
   expect savings([wall, "a", "b", exercise]).is_empty()
+}
+
+test "on both sides, trims are joined only to save a whole sheet" {
+  paper = Paper { ..small, is_two_sided: true }
+  opening = "{wall}\n{pot}\n"
+  found = checked_savings(opening + "a\n".repeat(8), paper)
+  expect found.map(saving => (saving.trims.size, saving.sheets)) == [(2, 1)]
+  expect checked_savings(opening + "a\n".repeat(each(3, 13)), paper).is_empty()
 }
