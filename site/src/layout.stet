@@ -1,4 +1,5 @@
 // Lays a handout out on sheets. The preview and the copied braille both come from here.
+import ./both_sides { paginate_both_sides }
 import ./braille { translate }
 import ./cells { Cell }
 import ./fidelity { has_no_lookalikes, spells, typed_cells }
@@ -12,9 +13,11 @@ import ./wrapping { Margins, wrap }
 // Deeper parts than this aren't indented further, or they'd leave little room for words.
 const deepest_indented = 3
 
-pub data Row { cells: List<Cell>, line: Int, kind: Kind, is_tied: Bool }
+pub data Row { cells: List<Cell>, line: Int, kind: Kind, is_tied: Bool, is_run_over: Bool }
 
-pub fn Row.level(self) -> Level { Level { kind: @kind, is_tied: @is_tied } }
+pub fn Row.level(self) -> Level {
+  Level { kind: @kind, is_tied: @is_tied, is_run_over: @is_run_over }
+}
 
 spec fn is_sound(row: [Cell], width: Int) -> Bool {
   row.size <= width and has_no_false_digits(row) and has_no_lookalikes(row)
@@ -124,8 +127,13 @@ pub fn Layout.new(text: Str, paper: Paper) -> Layout {
     rows.append(added)
   }
 
-  sides = paginate(rows.map(row => row.level()), paper.room())
+  sides = sides_of(rows.map(row => row.level()), paper)
   Layout { paper, paragraphs, rows, sides }
+}
+
+pub fn sides_of(rows: [Level], paper: Paper) -> List<Span> {
+  room = paper.room()
+  if paper.is_two_sided { paginate_both_sides(rows, room) } else { paginate(rows, room) }
 }
 
 // Each level of an exercise starts two cells further in. Every row that runs over starts further in
@@ -183,7 +191,7 @@ pub fn rows_of(
     // A row that runs over counts as a part of its paragraph, which keeps the two together.
     kind = if rows.is_empty() { paragraph.kind } else { paragraph.kind.deeper() }
     is_tied = paragraph.marks > 0 or (is_above_mark and not rows.is_empty())
-    rows.push(Row { cells, line: paragraph.line, kind, is_tied })
+    rows.push(Row { cells, line: paragraph.line, kind, is_tied, is_run_over: at > 0 })
   }
 
   rows
@@ -192,7 +200,7 @@ pub fn rows_of(
 pub fn Layout.sheet_count(self) -> Int { @paper.sheets_for(@sides.size) }
 
 // The sides that have braille.
-pub fn Layout.side_count(self) -> Int { @sides.count(side => side.from < side.to) }
+pub fn Layout.side_count(self) -> Int { @sides.count(side => not side.is_empty()) }
 
 pub fn Layout.rows_on_last_sheet(self) -> Int {
   require @sides.size > 0
@@ -200,7 +208,8 @@ pub fn Layout.rows_on_last_sheet(self) -> Int {
   @rows.size - @sides[(@sheet_count() - 1) * @paper.sides_per_sheet()].from
 }
 
-// Every line that's embossed on a side, from the top, including any number at its foot.
+// Every line that's embossed on a side, from the top, including any number at its foot. An empty
+// back has one empty line, and no number.
 pub fn Layout.embossed(self, index: Int) -> List<List<Cell>> {
   require 0 <= index < @sides.size
   claim result.size <= @paper.height
@@ -210,6 +219,7 @@ pub fn Layout.embossed(self, index: Int) -> List<List<Cell>> {
     == if @paper.is_numbered { @paper.height } else { @sides[index].to - @sides[index].from }
 
   side = @sides[index]
+  if side.is_empty() { return [[]] }
   var lines = @rows[side.from..side.to].map(row => row.cells)
   if @paper.is_numbered {
     lines.grow_by(@paper.room() - lines.size, [])

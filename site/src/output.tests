@@ -1,3 +1,4 @@
+import ./helpers { exercise_of, hellos }
 import ./paper { Height, Paper }
 
 const small = Paper { width: 20, height: 5 }
@@ -12,6 +13,18 @@ test "lines end as each format expects, and a form feed starts the next sheet" {
   expect handout_text(laid_out, :ascii) == "  A\r\n  B\r\n  C\r\n  D\r\n\u{c}#A4 ,E\r\n  F\r\n"
   expect handout_text(laid_out, :unicode)
     == "  ⠁\n  ⠃\n  ⠉\n  ⠙\n\u{c}⠼⠁⠲ ⠠⠑\n  ⠋\n".replace(" ", "{no_dots}")
+}
+
+test "a form feed goes between sides, and an empty back is one empty line" {
+  paper = Paper { height: 5, is_two_sided: true }
+  front = "  ,HELLO\r\n".repeat(5)
+  expect handout_text(Layout(hellos(11), paper), :ascii) == "{front}\u{c}{front}\u{c}  ,HELLO\r\n"
+
+  laid_out = Layout(hellos(4) + exercise_of(7), paper)
+  brf = handout_text(laid_out, :ascii)
+  expect brf.starts_with("  ,HELLO\r\n".repeat(4) + "\u{c}\r\n\u{c}#A4 ,SAY4\r\n")
+  expect brf.ends_with(`"<F"> X` + "\r\n")
+  expect handout_text(laid_out, :unicode).contains("⠕\n\u{c}\n\u{c}⠼⠁⠲")
 }
 
 test "every sign has its ASCII form" {

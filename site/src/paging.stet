@@ -4,8 +4,11 @@ import ./outline { Kind }
 // The rows from `from` up to, but not including, `to`.
 pub data Span { from: Int, to: Int }
 
-// The rows of a marked line are tied. So are those that the line above it runs over onto.
-pub data Level { kind: Kind, is_tied: Bool = false }
+pub fn Span.is_empty(self) -> Bool { @from == @to }
+
+// The rows of a marked line are tied. So are those that the line above it runs over onto. Every row
+// of a typed line but its first is a run-over.
+pub data Level { kind: Kind, is_tied: Bool = false, is_run_over: Bool = false }
 
 // Whether a row could be a part of an earlier one. Only tied rows are parts of a tied one, though
 // the "(i)" of "1. (a) / > x / (i)" is deeper than the "x".
@@ -74,7 +77,7 @@ pub fn paginate(rows: [Level], room: Int) -> List<Span> {
   sides
 }
 
-fn side_end(rows: [Level], from: Int, room: Int) -> Int {
+pub fn side_end(rows: [Level], from: Int, room: Int) -> Int {
   proved require 0 <= from < rows.size and room > 0
   claim from < result <= min(from + room, rows.size)
   claim splits_nothing(rows, room, result) and wastes_nothing(rows, room, from, result)
@@ -111,7 +114,7 @@ fn kept_end(rows: [Level], at: Int, room: Int) -> Int {
 // The end of the exercise or part that begins at `at`, or of its marked lines if only they fit on a
 // side. This is none for a row that shouldn't be the last on a side: a heading, or else the first
 // row of an exercise that's too long for one.
-fn whole_end(rows: [Level], at: Int, room: Int) -> Int? {
+pub fn whole_end(rows: [Level], at: Int, room: Int) -> Int? {
   proved require 0 <= at < rows.size
 
   if rows[at].kind == :heading { return none }
@@ -122,7 +125,7 @@ fn whole_end(rows: [Level], at: Int, room: Int) -> Int? {
 }
 
 // The end of the exercise or part that begins at `at`. Any other row stands by itself.
-fn exercise_end(rows: [Level], at: Int) -> Int {
+pub fn exercise_end(rows: [Level], at: Int) -> Int {
   require 0 <= at < rows.size
   claim if rows[at].kind is :exercise(_) { is_exercise(rows, at, result) } else { result == at + 1 }
 

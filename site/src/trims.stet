@@ -1,9 +1,9 @@
 // Looks for small trims that would save a sheet. Since exercises move whole, saving a line doesn't
 // always save paper, so each idea is tried by breaking the handout into sheets again.
 import ./braille { translate }
-import ./layout { Layout, Row, margins_of, rows_of }
+import ./layout { Layout, Row, margins_of, rows_of, sides_of }
 import ./outline { Extract, Paragraph, labels_at }
-import ./paging { Level, paginate }
+import ./paging { Level }
 import ./paper { Width }
 import ./signs { is_space }
 import ./wrapping { Margins }
@@ -58,7 +58,7 @@ fn saving_from(layout: Layout, trims: [Trim]) -> Saving? {
     for row in rows[..kept] { levels.push(row.level()) }
   }
 
-  sheets = layout.paper.sheets_for(paginate(levels, layout.paper.room()).size)
+  sheets = layout.paper.sheets_for(sides_of(levels, layout.paper).size)
   if sheets < layout.sheet_count() { Saving { trims, sheets } } else { none }
 }
 
