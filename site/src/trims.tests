@@ -195,3 +195,12 @@ test "on both sides, trims are joined only to save a whole sheet" {
   expect found.map(saving => (saving.trims.size, saving.sheets)) == [(2, 1)]
   expect checked_savings(opening + "a\n".repeat(each(3, 13)), paper).is_empty()
 }
+
+test "one row can save a sheet by letting a longer exercise stay on it" {
+  paper = Paper { ..small, is_two_sided: true }
+  exercise = "1. x\n" + "x\n".repeat(6)
+  expect checked_savings("{wall}\na\nb\n{exercise}", paper).map(saving => saving.sheets) == [1]
+
+  // Here the exercise moves either way, though the trim would leave its sides fuller.
+  expect checked_savings("{wall}\na\nb\nc\n{exercise}\nd\ne\nf\ng", paper).is_empty()
+}
