@@ -1,5 +1,5 @@
 #!/usr/bin/env python3
-"""Prints the built page's sample to a PDF, and checks that each sheet gets one page.
+"""Prints the built page's sample to a PDF, and checks that each side with braille gets one page.
 
 A page test can apply the print styles, but it can't split them into pages, or see the print dialog.
 """
@@ -11,10 +11,10 @@ CHROMIUM = os.environ.get("CHROME_PATH") or os.environ.get("CHROME")
 CHROMIUM = CHROMIUM or next(filter(None, map(shutil.which, NAMES)), None)
 
 # This runs before the page does. It sets the paper and picks Print from the menu. In place of the
-# print dialog, it puts the number of sheets in the title, which the PDF keeps.
+# print dialog, it puts the number of drawn sides in the title, which the PDF keeps.
 DRIVER = """
 localStorage.setItem("settings", decodeURIComponent(location.search.slice(1)));
-window.print = () => { document.title = `${document.querySelectorAll(".sheet").length} sheets` };
+window.print = () => { document.title = `${document.querySelectorAll(".sheet").length} sides` };
 const steps = [
   () => document.querySelector("button[aria-label='My handouts']"),
   () => [...document.querySelectorAll("[role=menuitem]")].find(it => /Print/.test(it.textContent)),
@@ -63,11 +63,17 @@ if not CHROMIUM:
 server = http.server.ThreadingHTTPServer(("127.0.0.1", 0), functools.partial(Site, directory=SITE))
 threading.Thread(target=server.serve_forever, daemon=True).start()
 
-# The usual paper, the tallest, and one so short that several of its sheets could share a page.
-for width, height, sheets in [(40, 25, 2), (20, 40, 2), (40, 5, 6)]:
-    settings = json.dumps({"paper": {"width": width, "height": height}})
+# The usual paper, the tallest, and one so short that several of its sheets could share a page. On
+# the last, the sample takes both sides of six sheets, apart from the second's empty back.
+for width, height, is_two_sided, sides in [
+    (40, 25, False, 2),
+    (20, 40, False, 2),
+    (40, 5, False, 6),
+    (20, 6, True, 11),
+]:
+    settings = json.dumps({"paper": {"width": width, "height": height, "is_two_sided": is_two_sided}})
     pdf = printed(f"http://127.0.0.1:{server.server_port}/?{settings}")
     title = re.search(rb"/Title \((.*?)\)", pdf)[1].decode()
     pages = len(re.findall(rb"/Type\s*/Page\b", pdf))
-    if (title, pages) != (f"{sheets} sheets", sheets):
-        sys.exit(f"On {width} × {height}, expected {sheets} sheets, but {title!r} has {pages} pages.")
+    if (title, pages) != (f"{sides} sides", sides):
+        sys.exit(f"On {width} × {height}, expected {sides} sides, but {title!r} has {pages} pages.")

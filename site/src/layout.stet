@@ -1,5 +1,5 @@
 // Lays a handout out on sheets. The preview and the copied braille both come from here.
-import ./both_sides { paginate_both_sides }
+import ./both_sides { kept_on_sheet, paginate_both_sides }
 import ./braille { translate }
 import ./cells { Cell }
 import ./fidelity { has_no_lookalikes, spells, typed_cells }
@@ -206,6 +206,14 @@ pub fn Layout.rows_on_last_sheet(self) -> Int {
   require @sides.size > 0
 
   @rows.size - @sides[(@sheet_count() - 1) * @paper.sides_per_sheet()].from
+}
+
+// The first row of the exercise or part that an empty back keeps together. Headings and opening
+// lines may come between the two.
+pub fn Layout.kept_after(self, back: Span) -> read Row {
+  kept = kept_on_sheet(@rows.map(row => row.level()), back.to, @paper.room())
+    else panic("a back is left empty only for what has to share a sheet")
+  @rows[kept.from]
 }
 
 // Every line that's embossed on a side, from the top, including any number at its foot. An empty

@@ -23,3 +23,18 @@ pub fn Paper.sides_per_sheet(self) -> Int {
 
 // The sheets that one copy takes. It begins on a fresh one, so a last front takes a whole sheet.
 pub fn Paper.sheets_for(self, sides: Size) -> Int { sides.ceil_div(@sides_per_sheet()) }
+
+// The suffix goes after a sheet's name, as in "Sheet 2, back".
+pub table Face | suffix: Str {
+  only         | ""
+  front        | ", front"
+  back         | ", back"
+}
+
+// Sheets count from 1.
+pub data Side { sheet: Int, face: Face }
+
+pub fn Paper.side(self, index: Int) -> Side {
+  if not @is_two_sided { return Side { sheet: index + 1, face: :only } }
+  Side { sheet: index / 2 + 1, face: if index % 2 == 0 { :front } else { :back } }
+}

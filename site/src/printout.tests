@@ -1,6 +1,9 @@
 // The teacher's copy, as the print styles show it. test/printed-pages checks where its pages break.
+import json
 import test_tabs { BrowserTab, css, role }
-import ./page_helpers { filler, tab_with }
+import ./helpers { exercise_of, hellos }
+import ./page_helpers { filler, tab_with, two_sided_tab }
+import ./paper as papers { Paper }
 
 with test_tabs
 
@@ -35,9 +38,10 @@ test "each sheet fits a printed page and fills its width or height, whatever the
   set_time_limit(120s)
   tab = tab_with(filler(41))
   tab.resize(page_width, page_height)
+  is_two_sided = each(false, true)
   for (width, height) in [(40, 25), (30, 27), (20, 18), (20, 5), (20, 40), (48, 5), (48, 40)] {
     for is_numbered in [false, true] {
-      paper = "\{\"width\": {width}, \"height\": {height}, \"is_numbered\": {is_numbered}}"
+      paper = json.encode(Paper { width, height, is_numbered, is_two_sided })
       tab.store(:local, "settings", "\{\"paper\": {paper}}")
       tab.reload()
       tab.set_printing(true)
@@ -50,6 +54,17 @@ test "each sheet fits a printed page and fills its width or height, whatever the
       }
     }
   }
+}
+
+test "on both sides, a printout names each side that has braille, and leaves out an empty back" {
+  set_time_limit(120s)
+  tab = two_sided_tab(hellos(4) + exercise_of(7))
+  expect tab.is_visible(css(".empty-back"))
+  tab.set_printing(true)
+  expect not tab.is_visible(css(".empty-back"))
+  expect tab.bounding_boxes(css(".sheet")).size == 3
+  expect tab.texts(css(".sheet h3"))
+    == ["Sheet 1 of 2, front", "Sheet 2 of 2, front", "Sheet 2 of 2, back"]
 }
 
 test "an empty handout has nothing to print" {

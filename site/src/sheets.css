@@ -32,10 +32,23 @@ header > * { margin: 0; color: inherit; font: 600 0.72rem var(--font-sans); lett
 }
 .spare p { margin: 0.4rem; padding: 0.2rem 0.8rem; border-radius: 1rem; background: var(--paper); font-size: 0.85rem; text-align: center }
 
-/* Each sheet is scaled to fit on one page. */
+.empty-back {
+  width: min(100%, 32rem);
+  margin: 0;
+  padding: 0.6rem 1rem;
+  border: 1px dashed var(--muted-foreground);
+  border-radius: 4px;
+  font-size: 0.85rem;
+  text-align: center;
+  overflow-wrap: anywhere;
+  scroll-margin: 1rem;
+}
+
+/* Each side is scaled to fit on one page. */
 @media print {
   .sheets { display: block; padding: 0 }
   .sheet { width: min(100%, 225mm * var(--shape) + 2 * var(--gutter)); margin: auto; background: none; box-shadow: none }
-  .sheet + .sheet { break-before: page }
+  .sheet ~ .sheet { break-before: page }
+  .empty-back { display: none }
   .spare { visibility: hidden }
 }

@@ -6,6 +6,7 @@ import ./desk
 import ./drawing { cell_width, print_of, row_height }
 import ./layout { Layout, Row }
 import ./outline { Extract }
+import ./paper as papers { Side }
 
 pub view Sheets() {
   task follow_caret {
@@ -18,8 +19,12 @@ pub view Sheets() {
   shape = F64(paper.width * cell_width) / F64(paper.height * row_height)
 
   <div class="sheets" style.--cells={paper.width} style.--shape={shape}>
-    for index in 0..desk.laid_out.sides.size {
-      <Sheet layout={desk.laid_out} index={index}/>
+    for index, span in desk.laid_out.sides key index {
+      if span.is_empty() {
+        <EmptyBack layout={desk.laid_out} index={index}/>
+      } else {
+        <DrawnSide layout={desk.laid_out} index={index}/>
+      }
     }
     if desk.laid_out.sides.is_empty() {
       <p class="empty">"Type or paste a handout, and its braille will appear here."</p>
@@ -27,15 +32,37 @@ pub view Sheets() {
   </div>
 }
 
-view Sheet(layout: Layout, index: Int) {
+pub fn anchor_of(side: Side) -> HtmlName {
+  if side.face == :back { "sheet-{side.sheet}-back" } else { "sheet-{side.sheet}" }
+}
+
+fn title_of(side: Side, layout: Layout) -> Text {
+  "Sheet {side.sheet} of {layout.sheet_count()}{side.face.suffix}"
+}
+
+view EmptyBack(layout: Layout, index: Int) {
+  span = layout.sides.get(index) else return
+
+  if not span.is_empty() { return }
+
+  side = layout.paper.side(index)
+
+  <p class="empty-back" id={anchor_of(side)}>
+    <b>{title_of(side, layout)}</b>
+    " is left empty, to keep “{opening_of(layout.kept_after(span))}…” together on one sheet."
+  </p>
+}
+
+view DrawnSide(layout: Layout, index: Int) {
   span = layout.sides.get(index) else return
   paper = layout.paper
+  side = paper.side(index)
   used = span.to - span.from
   spare = paper.room() - used
 
-  <article class="sheet" id="sheet-{index + 1}" aria-label="Sheet {index + 1}">
+  <article class="sheet" id={anchor_of(side)} aria-label="Sheet {side.sheet}{side.face.suffix}">
     <header>
-      <h3>"Sheet {index + 1} of {layout.sides.size}"</h3>
+      <h3>{title_of(side, layout)}</h3>
       <span>"{used} of {paper.room()} lines"</span>
     </header>
     for at, row in layout.rows[span.from..span.to] key at {
@@ -77,11 +104,13 @@ fn start_of(row: Row) -> Extract {
   Extract { line: row.line, from: row.cells[0].column, to: row.cells[0].column }
 }
 
-// Says why a sheet ends early. `next` is the first row that isn't on it.
+fn opening_of(row: Row) -> Text { print_of(row.cells).words().list().first_items(4).join(" ") }
+
+// Says why a side ends early. `next` is the first row that isn't on it.
 fn spare_note(layout: Layout, next: Int, spare: Int) -> Text {
   lines = spare.with_noun("line", "lines")
   row = layout.rows.get(next) else return "{lines} to spare"
-  opening = print_of(row.cells).words().list().first_items(4).join(" ")
+  opening = opening_of(row)
   if row.kind == :heading {
     "{lines} left empty, to keep “{opening}” with what follows"
   } else {

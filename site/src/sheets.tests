@@ -1,5 +1,6 @@
 import test_tabs { css }
-import ./page_helpers { filler, tab_with }
+import ./helpers { exercise_of, hellos }
+import ./page_helpers { filler, flip_switch, tab_with, two_sided_tab }
 
 with test_tabs
 
@@ -42,4 +43,36 @@ test "an empty handout has no sheets, and says what to do" {
   tab = tab_with("")
   expect tab.count(css(".sheet")) == 0
   expect tab.is_visible("Type or paste a handout, and its braille will appear here.")
+}
+
+test "on both sides, each drawn side says which sheet it's on and which way up" {
+  tab = two_sided_tab(hellos(4) + exercise_of(7))
+  expect tab.texts(css(".sheet h3, .empty-back b"))
+    == ["Sheet 1 of 2, front", "Sheet 1 of 2, back", "Sheet 2 of 2, front", "Sheet 2 of 2, back"]
+  expect tab.texts(css(".sheet header span")) == ["4 of 5 lines", "5 of 5 lines", "2 of 5 lines"]
+  expect tab.texts(css("#sheet-2-back .print")) == ["(e) x", "(f) x"]
+  expect tab.texts(css(".sum h2, .sum .sides")) == ["2 sheets", "(3 sides)"]
+
+  flip_switch(tab)
+  expect tab.texts(css(".sheet h3, .empty-back"))
+    == ["Sheet 1 of 3", "Sheet 2 of 3", "Sheet 3 of 3"]
+}
+
+test "an empty back names the exercise or part that's kept together, and not what leads up to it" {
+  (text, name) = each(
+    (exercise_of(7), "1. Say."),
+    ("# Words\n" + exercise_of(7), "1. Say."),
+    ("Exercise 2\n" + exercise_of(7) + exercise_of(7), "1. Say."),
+    ("Name the bird.\n" + "> x\n".repeat(6), "Name the bird."),
+  )
+  tab = two_sided_tab(hellos(4) + text)
+  expect tab.has_text(css("#sheet-1-back"), "is left empty, to keep “{name}…” together")
+}
+
+test "an empty back's note goes when the back is needed" {
+  tab = two_sided_tab(hellos(4) + exercise_of(7))
+  expect tab.count(css(".empty-back")) == 1
+  tab.type("Handout text", hellos(6))
+  expect tab.count(css(".empty-back")) == 0
+  expect tab.texts(css("#sheet-1-back .print")) == ["Hello"]
 }
