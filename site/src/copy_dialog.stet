@@ -43,6 +43,9 @@ pub view CopyDialog(on.close) {
         "There’s no braille sign in {gaps.with_noun("place", "places")}. Pupils will feel a full cell, ⠿, for each character there."
       </p>
     }
+    if desk.laid_out.paper.is_two_sided {
+      <p class="alert">"Set your embosser to emboss on both sides."</p>
+    }
     <tabs.Tabs
       id="formats"
       aria-label="Format"

@@ -1,5 +1,6 @@
 import test_tabs { css, role }
-import ./page_helpers { filler, tab_with }
+import ./helpers { exercise_of, hellos }
+import ./page_helpers { filler, flip_switch, tab_with, two_sided_tab }
 
 with test_tabs
 
@@ -41,4 +42,24 @@ test "Unicode braille downloads as a text file" {
   tab.click("Download .txt")
   [file] = tab.downloads() else panic("one file is downloaded")
   expect file.name == "1. a.txt" and file.body.utf8() == "⠼⠁⠲\u{2800}⠁\n"
+}
+
+test "on both sides, the dialog has a reminder, and copies the sides that the page draws" {
+  tab = two_sided_tab(hellos(4) + exercise_of(7))
+  drawn = ["#sheet-1", "#sheet-1-back", "#sheet-2", "#sheet-2-back"].map(
+    side => tab.count(css("{side} .line"))
+  )
+  expect drawn == [4, 0, 5, 2]
+
+  tab.click("Get braille")
+  expect tab.is_visible("Set your embosser to emboss on both sides.")
+  tab.click(role(:tab, each("Unicode braille", "ASCII braille")))
+  tab.click("Copy")
+  copied = (tab.copied() else panic("it's copied")).split('\u{c}').list()
+  expect copied.map(side => side.lines().count(line => not line.is_blank())) == drawn
+
+  tab.click("Close")
+  flip_switch(tab)
+  tab.click("Get braille")
+  expect tab.is_visible("Copy") and not tab.is_visible("Set your embosser to emboss on both sides.")
 }

@@ -52,9 +52,9 @@ textarea {
 .trim { border-radius: 3px; background: var(--trim) }
 .flagged { border-radius: 3px; background: #e0200f33; box-shadow: 0 0 0 1.5px #e0200f }
 
-/* With no `top`, this lands on the line of text where the sheet begins. */
-.sheet-start { position: absolute; left: -1.75rem; right: -4.25rem; border-top: 1px dashed var(--primary-text) }
-.sheet-start b {
+/* With no `top`, this lands on the line of text where the side begins. */
+.sheet-start, .back-start { position: absolute; left: -1.75rem; right: -4.25rem; border-top: 1px dashed var(--primary-text) }
+.sheet-start b, .back-start b {
   float: right;
   padding: 0 0.45rem;
   border-radius: 0 0 0 6px;
@@ -63,3 +63,7 @@ textarea {
   font-size: 0.7rem;
   line-height: 1.25rem;
 }
+
+/* Turning a sheet over is a smaller break than finding the next. */
+.back-start { border-top: 1px dotted var(--muted-foreground) }
+.back-start b { background: var(--muted); color: var(--muted-foreground); font-weight: 400 }

@@ -49,8 +49,12 @@ view TypedLine(index: Int, line: MarkedLine) {
     class.opens-exercise={line.kind == :exercise(0)}
   >
     for at, piece in line.pieces key at {
-      if piece.starts_sheet is some(number) {
-        <span class="sheet-start"><b>"Sheet {number}"</b></span>
+      if piece.starts is some(side) {
+        if side.face == :back {
+          <span class="back-start"><b>"Back"</b></span>
+        } else {
+          <span class="sheet-start"><b>"Sheet {side.sheet}"</b></span>
+        }
       }
       <span class={piece.mark.name}>{piece.text}</span>
     }

@@ -1,5 +1,6 @@
 import test_tabs { css }
-import ./page_helpers { filler, tab_with }
+import ./helpers { exercise_of, hellos }
+import ./page_helpers { filler, flip_switch, tab_with, two_sided_tab }
 
 with test_tabs
 
@@ -39,4 +40,12 @@ test "the bar and the drawn sheets follow the marks" {
   expect tab.texts(css("#sheet-2 .print"))
     == ["Name the bird.", "(a) crow", "(b) hen", "Signs", "3 > 2"]
   expect tab.texts(css(".syntax code")).has(">")
+}
+
+test "the start of a back looks different from the start of a sheet, and an empty one has none" {
+  tab = two_sided_tab(hellos(4) + exercise_of(7))
+  expect tab.texts(css(".typed:has(.sheet-start)")) == ["Sheet 2 1. Say."]
+  expect tab.texts(css(".typed:has(.back-start)")) == ["Back (e) x"]
+  flip_switch(tab)
+  expect tab.texts(css(".sheet-start, .back-start")) == ["Sheet 2", "Sheet 3"]
 }

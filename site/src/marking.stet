@@ -2,12 +2,13 @@
 import ./flags { Flag }
 import ./layout { Layout }
 import ./outline { Extract, Kind, lines_of }
+import ./paper { Side }
 import ./trims { Saving }
 
 pub type Mark = unmarked | flagged | trim
 
-// `starts_sheet` is the number of the sheet that begins here, for any but the first.
-pub data Piece { text: Text, mark: Mark = :unmarked, starts_sheet: Int? = none }
+// `starts` is the side that begins here, for any but the first.
+pub data Piece { text: Text, mark: Mark = :unmarked, starts: Side? = none }
 
 // An empty line has no kind.
 pub data MarkedLine { pieces: List<Piece>, kind: Kind? = none }
@@ -26,8 +27,9 @@ pub fn mark_up(text: Str, layout: Layout, flags: [Flag], savings: [Saving]) -> L
   }
 
   for index in 1..layout.sides.size {
+    if layout.sides[index].is_empty() { continue }
     row = layout.rows[layout.sides[index].from]
-    lines[row.line].pieces[row.cells[0].column].starts_sheet = index + 1
+    lines[row.line].pieces[row.cells[0].column].starts = layout.paper.side(index)
   }
 
   lines.map(line => MarkedLine { pieces: merged(line.pieces), kind: line.kind })
@@ -40,7 +42,7 @@ fn paint(edit lines: List<MarkedLine>, extract: Extract, mark: Mark) {
 fn merged(pieces: [Piece]) -> List<Piece> {
   var runs = List<Piece>()
   for piece in pieces {
-    if runs.last()?.mark == piece.mark and piece.starts_sheet is none {
+    if runs.last()?.mark == piece.mark and piece.starts is none {
       runs[runs.size - 1].text.add(piece.text)
     } else {
       runs.push(piece)

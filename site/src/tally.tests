@@ -1,5 +1,5 @@
-import test_tabs { BrowserTab, css }
-import ./helpers { hellos }
+import test_tabs { BrowserTab, becomes_true, css, role }
+import ./helpers { exercise_of, hellos }
 import ./page_helpers { filler, flip_switch, tab_with, two_sided_tab }
 
 with test_tabs
@@ -27,7 +27,7 @@ test "a number of copies that makes no sense is ignored" {
 
 test "each miniature shows its own sheet" {
   tab = tab_with(filler(25) + "1. Go\nnow")
-  expect tab.attribute(css(".tally nav button:last-child path"), "d") == "M0 0H7M2 1H5"
+  expect tab.attribute(css(".tally nav > :last-child path"), "d") == "M0 0H7M2 1H5"
 }
 
 test "the chosen cells and lines reshape the sheets, and are remembered" {
@@ -88,4 +88,26 @@ test "older settings keep their values with the switch off, and then it's rememb
   expect tab.is_checked("Emboss on both sides")
   expect tab.is_checked("Number each side on its last line")
   expect tab.value("Lines on a side") == "18" and tab.value("Copies") == "20"
+}
+
+test "the miniatures pair each front with its back" {
+  tab = two_sided_tab(hellos(4) + exercise_of(7) + "\n" + hellos(4))
+  expect [1, 2, 3].map(sheet => tab.count(css(".pair:nth-child({sheet}) button"))) == [2, 2, 1]
+  expect tab.attribute(css(".pair .unused"), "aria-label") == "Go to sheet 1, back"
+  expect tab.attribute(css(".pair .unused path"), "d") == ""
+  expect tab.attribute(css(".pair:last-child button"), "aria-label") == "Go to sheet 3, front"
+  expect tab.attribute(css(".pair:last-child path"), "d") == "M2 0H8"
+}
+
+test "both sides fit on a phone, and a miniature leads to its own side" {
+  set_time_limit(120s)
+  tab = two_sided_tab(hellos(4) + exercise_of(7) + "\n" + hellos(100))
+  tab.resize(each(320, 360), 740)
+  expect not tab.overflows_horizontally(css(".scroller"))
+  tab.click(role(:tab, "Braille"))
+  for part in ["html", ".tally", ".desk"] { expect not tab.overflows_horizontally(css(part)) }
+
+  tab.click("Go to sheet 2, back")
+  top = tab.bounding_box(css(".desk")).y
+  expect becomes_true(5s, () => (tab.bounding_box(css("#sheet-2-back")).y - top).abs() < 20.0)
 }
