@@ -1,40 +1,137 @@
 // Decides where each side ends when a sheet has two. They fill as in `paging`, except that what
 // fits on a sheet moves to the next front rather than run onto another.
-import ./paging { Level, Span, exercise_end, side_end, whole_end }
+import ./paging {
+  Level, Span, covers, exercise_end, is_exercise, is_tied_together, side_end, splits_nothing,
+  wastes_nothing, whole_end,
+}
+
+// Whether these rows are an exercise, a part, or a line with its marked lines, and would end by the
+// foot of the back if they were begun at the top of a front.
+pub spec fn fits_on_sheet(rows: [Level], room: Int, from: Int, to: Int) -> Bool {
+  room > 0
+    and (is_exercise(rows, from, to) or is_tied_together(rows, from, to))
+    and not rows[from].is_run_over
+    and to <= back_end(rows, from, room)
+}
+
+// Whether a sheet can end before the row `end` without splitting anything that fits on one.
+pub spec fn can_end_sheet(rows: [Level], room: Int, end: Int) -> Bool {
+  every from in 0..end {
+    every to in end + 1..=rows.size { not fits_on_sheet(rows, room, from, to) }
+  }
+}
+
+// Whether moving the rows from `at` to a new sheet keeps something whole that's too long for a
+// side, and that wouldn't end on the sheet that begins at `front`.
+pub spec fn is_worth_moving(rows: [Level], room: Int, front: Int, at: Int) -> Bool {
+  0 <= front < at < rows.size
+    and (any from in at..rows.size {
+      any to in from + room + 1..=rows.size {
+        fits_on_sheet(rows, room, from, to)
+          and back_end(rows, front, room) < to <= back_end(rows, at, room)
+      }
+    })
+}
+
+// Whether each back ends where a sheet can, and only a back that has to be is empty.
+pub spec fn keep_sheets_whole(sides: [Span], rows: [Level], room: Int) -> Bool {
+  every index, side in sides {
+    if index % 2 == 0 {
+      not side.is_empty()
+    } else {
+      can_end_sheet(rows, room, side.to)
+        and (not side.is_empty() or is_worth_moving(rows, room, sides[index - 1].from, side.to))
+    }
+  }
+}
 
 // Fronts and backs take turns. An empty back has no rows, and the last one is left out.
 pub fn paginate_both_sides(rows: [Level], room: Int) -> List<Span> {
   proved require room > 0
+  claim covers(result, rows.size)
+  claim every side in result {
+    0 <= side.from <= side.to <= min(side.from + room, rows.size)
+  }
+
+  claim every side in result { splits_nothing(rows, room, side.to) }
+  claim every side in result { wastes_nothing(rows, room, side.from, side.to) }
+  claim keep_sheets_whole(result, rows, room)
 
   var sides = List<Span>(), from = 0
   while from < rows.size {
-    stop = first_to_move(rows, from, room)
-    turn = side_end_before(rows, from, room, stop)
-    to = side_end_before(rows, turn, room, stop)
-    sides.push(Span { from, to: turn })
-    if turn < rows.size { sides.push(Span { from: turn, to }) }
-    from = to
+    invariant can_end_sheet(rows, room, from)
+    invariant from == rows.size or sides.size % 2 == 0
+    invariant keep_sheets_whole(sides, rows, room)
+
+    back = back_of(rows, from, room)
+    sides.push(Span { from, to: back.from })
+    if back.from < rows.size { sides.push(back) }
+    from = back.to
   }
 
   sides
 }
 
+// The rows on the back of the sheet that begins at `from`.
+fn back_of(rows: [Level], from: Int, room: Int) -> Span {
+  proved require 0 <= from < rows.size and room > 0 and can_end_sheet(rows, room, from)
+  claim from < result.from <= from + room
+  claim result.from <= result.to <= min(result.from + room, rows.size)
+  claim splits_nothing(rows, room, result.from) and splits_nothing(rows, room, result.to)
+  claim wastes_nothing(rows, room, from, result.from)
+  claim wastes_nothing(rows, room, result.from, result.to)
+  claim can_end_sheet(rows, room, result.to)
+  claim if result.is_empty() and result.to < rows.size {
+    is_worth_moving(rows, room, from, result.to)
+  }
+
+  stop = first_to_move(rows, from, room)
+  turn = side_end_before(rows, from, room, stop)
+  Span { from: turn, to: side_end_before(rows, turn, room, stop) }
+}
+
 // A side takes all that's left before `stop`, if it can. A heading that doesn't fit on a sheet with
 // what follows would otherwise go after it, and then have a sheet to itself.
 fn side_end_before(rows: [Level], from: Int, room: Int, stop: Int) -> Int {
+  proved require 0 <= from <= stop <= rows.size and room > 0
+
   if stop - from <= room { stop } else { side_end(rows, from, room) }
 }
 
 // Where a back ends if its front begins at `from`, and nothing is moved to the next sheet.
-fn back_end(rows: [Level], from: Int, room: Int) -> Int {
+pub fn back_end(rows: [Level], from: Int, room: Int) -> Int {
+  require 0 <= from < rows.size and room > 0
+  claim from < result <= min(from + 2 * room, rows.size)
+
   turn = side_end(rows, from, room)
   if turn < rows.size { side_end(rows, turn, room) } else { turn }
 }
 
 // The first row that has to leave the sheet that begins at `from`, or the end if there's none.
 fn first_to_move(rows: [Level], from: Int, room: Int) -> Int {
+  proved require 0 <= from < rows.size and room > 0
+  claim from < result <= rows.size
+  claim splits_nothing(rows, room, result)
+  claim result == rows.size
+    or rows[result].kind == :heading
+    or exercise_end(rows, result) - result > room
+  claim result == rows.size or is_worth_moving(rows, room, from, result)
+
+  // Whatever begins before it, and fits on a sheet but not on a side, ends on this sheet.
+  claim every start in from..min(result, from + 2 * room) {
+    every end in start + room + 1..=rows.size {
+      if fits_on_sheet(rows, room, start, end) { end <= min(back_end(rows, from, room), result) }
+    }
+  }
+
   foot = back_end(rows, from, room)
   for at in from + 1..min(from + 2 * room + 1, rows.size) {
+    invariant every start in from..at {
+      every end in start + room + 1..=rows.size {
+        if fits_on_sheet(rows, room, start, end) { end <= foot }
+      }
+    }
+
     if kept_on_sheet(rows, at, room) is some(kept) and kept.to > foot { return at }
   }
 
@@ -44,6 +141,18 @@ fn first_to_move(rows: [Level], from: Int, room: Int) -> Int {
 // The exercise or part, too long for a side, that the typed line at `at` has to share a sheet with.
 // The line begins it, or else is one of the headings and opening lines that lead up to it.
 pub fn kept_on_sheet(rows: [Level], at: Int, room: Int) -> Span? {
+  require 0 <= at < rows.size and room > 0
+  claim if result is some(kept) {
+    at <= kept.from
+      and kept.from + room < kept.to <= back_end(rows, at, room)
+      and fits_on_sheet(rows, room, kept.from, kept.to)
+      and (rows[at].kind == :heading or kept.to <= exercise_end(rows, at))
+  }
+
+  claim every to in at + room + 1..=rows.size {
+    if fits_on_sheet(rows, room, at, to) { result is some(kept) and to <= kept.to }
+  }
+
   if rows[at].is_run_over { return none }
   for from in at..min(at + 2 * room, rows.size) {
     if rows[from].kind == :heading or rows[from].is_run_over { continue }

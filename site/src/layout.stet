@@ -1,5 +1,5 @@
 // Lays a handout out on sheets. The preview and the copied braille both come from here.
-import ./both_sides { kept_on_sheet, paginate_both_sides }
+import ./both_sides { keep_sheets_whole, kept_on_sheet, paginate_both_sides }
 import ./braille { translate }
 import ./cells { Cell }
 import ./fidelity { has_no_lookalikes, spells, typed_cells }
@@ -57,6 +57,7 @@ pub spec fn is_row_of(rows: [Row], at: Int, paragraphs: [Paragraph], index: Int)
   paragraph.line == row.line
     and is_at_level(row.kind, is_first, paragraph)
     and row.is_tied == (paragraph.marks > 0 or (is_above_mark and not is_first))
+    and row.is_run_over == not is_first
 }
 
 pub spec fn keep_levels(rows: [Row], paragraphs: [Paragraph]) -> Bool {
@@ -86,7 +87,12 @@ pub type Layout {
   claim keep_levels(@rows, @paragraphs) and have_rows(@paragraphs, @rows)
   claim covers(@sides, @rows.size)
   claim every side in @sides {
-    0 <= side.from < side.to <= min(side.from + @paper.room(), @rows.size)
+    0 <= side.from <= side.to <= min(side.from + @paper.room(), @rows.size)
+  }
+  claim if @paper.is_two_sided {
+    keep_sheets_whole(@sides, @rows.map(row => row.level()), @paper.room())
+  } else {
+    every side in @sides { not side.is_empty() }
   }
   claim every side in @sides {
     splits_nothing(@rows.map(row => row.level()), @paper.room(), side.to)
@@ -162,6 +168,7 @@ pub fn rows_of(
   claim read_as_paragraphs(cells_in(result))
   claim every row in result { row.line == paragraph.line }
   claim every at, row in result { is_at_level(row.kind, at == 0, paragraph) }
+  claim every at, row in result { row.is_run_over == (at > 0) }
   claim every at, row in result {
     row.is_tied == (paragraph.marks > 0 or (is_above_mark and at > 0))
   }
@@ -197,7 +204,11 @@ pub fn rows_of(
   rows
 }
 
-pub fn Layout.sheet_count(self) -> Int { @paper.sheets_for(@sides.size) }
+pub fn Layout.sheet_count(self) -> Int {
+  claim result == if @paper.is_two_sided { (@sides.size + 1) / 2 } else { @sides.size }
+
+  @paper.sheets_for(@sides.size)
+}
 
 // The sides that have braille.
 pub fn Layout.side_count(self) -> Int { @sides.count(side => not side.is_empty()) }
@@ -223,8 +234,12 @@ pub fn Layout.embossed(self, index: Int) -> List<List<Cell>> {
   claim result.size <= @paper.height
   claim every line in result { is_sound(line, @paper.width) }
   claim cells_in(@rows[@sides[index].from..@sides[index].to]).is_prefix_of(result)
-  claim result.size
-    == if @paper.is_numbered { @paper.height } else { @sides[index].to - @sides[index].from }
+  claim if @sides[index].is_empty() {
+    result.size == 1 and result[0].is_empty()
+  } else {
+    result.size
+      == if @paper.is_numbered { @paper.height } else { @sides[index].to - @sides[index].from }
+  }
 
   side = @sides[index]
   if side.is_empty() { return [[]] }

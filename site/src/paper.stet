@@ -10,6 +10,7 @@ pub data Paper {
   is_numbered: Bool = false,
   is_two_sided: Bool = false,
 }
+
 Paper is Json
 
 // The lines of a side that are left for the handout, since a side's number takes the last one.

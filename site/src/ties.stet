@@ -1,4 +1,5 @@
 // Joins the claims about marks, rows and sides into one promise about what was typed.
+import ./both_sides { back_end }
 import ./layout { Layout, Row, have_rows, is_row_of, keep_levels }
 import ./outline { Paragraph, follow_marks, is_marked_inside }
 import ./paging { is_tied_together }
@@ -24,7 +25,8 @@ spec fn are_rows_of(rows: [Row], from: Int, to: Int, first_line: Int, last_line:
     and (every at, row in rows { (from <= at < to) == (first_line <= row.line <= last_line) })
 }
 
-// A line and all that's marked as inside it are never split, if they fit on one side.
+// A line and all that's marked as inside it are never split, if they fit on one side. If they fit
+// on the two of a sheet, they're never split between sheets.
 pub proof fn marked_lines_are_never_split(
   text: Str,
   paper: Paper,
@@ -41,9 +43,15 @@ pub proof fn marked_lines_are_never_split(
         to,
         layout.paragraphs[first].line,
         layout.paragraphs[last].line,
-      )
-      and to - from <= paper.room() {
-    every side in layout.sides { not (from < side.to < to) }
+      ) {
+    every index, side in layout.sides {
+      ends_sheet = paper.is_two_sided and index % 2 == 1
+      if to - from <= paper.room()
+          or (ends_sheet
+            and to <= back_end(layout.rows.map(row => row.level()), from, paper.room())) {
+        not (from < side.to < to)
+      }
+    }
   }
 
   if Layout(text, paper) returns layout
@@ -75,7 +83,7 @@ proof fn rows_are_tied(
   require every at in 1..rows.size { rows[at - 1].line <= rows[at].line }
   require are_all_inside(paragraphs, first, last)
   require are_rows_of(rows, from, to, paragraphs[first].line, paragraphs[last].line)
-  claim is_tied_together(rows.map(row => row.level()), from, to)
+  claim is_tied_together(rows.map(row => row.level()), from, to) and not rows[from].is_run_over
 
   prove every at, row in rows {
     every earlier in 0..at { rows[earlier].line <= row.line }
