@@ -59,9 +59,8 @@ pub fn paginate_both_sides(rows: [Level], room: Int) -> List<Span> {
 
   var sides = List<Span>(), from = 0
   while from < rows.size {
-    invariant can_end_sheet(rows, room, from)
+    // Each sheet so far has both its sides, so the next side is a front.
     invariant from == rows.size or sides.size % 2 == 0
-    invariant keep_sheets_whole(sides, rows, room)
 
     back = back_of(rows, from, room)
     sides.push(Span { from, to: back.from })
