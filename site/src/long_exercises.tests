@@ -143,6 +143,20 @@ test "the sides are the model's, and split nothing that fits on a side or a shee
   expect_nothing_split(laid_out)
 }
 
+test "an empty back is named for the first thing after it that fits on a sheet" (seed: u16) {
+  set_time_limit(120s)
+  laid_out = lay_out(seed, 5, false)
+  for back in laid_out.sides.filter(side => side.is_empty()) {
+    whole = List
+        .filled_by(laid_out.paragraphs.size, at => wholes_at(laid_out, at))
+        .flat_map(wholes => wholes)
+        .first_where(it => it.from >= back.to and alone(laid_out, it.from, it.to).size <= 2)
+      else panic("something is kept together")
+    expect laid_out.kept_after(back) == laid_out.rows[whole.from]
+    expect whole.to - whole.from > 5
+  }
+}
+
 test "a long part doesn't pull its exercise apart, to move with more opening lines" {
   laid_out = lay_out(16317, 7, false)
   expect laid_out.sides == right_sides(laid_out)

@@ -15,11 +15,11 @@ const openings: List<Text> = [
 ]
 
 // If they differed at all, the marks would drift away from the words in front of them.
-test "the pieces join up to exactly what was typed" (parts: List<(u8, Text)>) {
+test "the pieces join up to exactly what was typed" (parts: List<(u8, Text)>, is_two_sided: Bool) {
   text = parts.first_items(12)
     .map(((pick, part)) => openings[Int(pick) % openings.size] + part.first_bytes(60))
     .join("")
-  laid_out = Layout(text, Paper { width: 20, height: 5 })
+  laid_out = Layout(text, Paper { width: 20, height: 5, is_two_sided })
   lines = mark_up(text, laid_out, find_flags(text), find_savings(laid_out))
   expect lines.map(line => line.pieces.map(piece => piece.text).join("")).join("\n") == text
 }
