@@ -49,6 +49,9 @@ textarea {
 .in-exercise::before { content: ""; position: absolute; inset: 0 auto 0 -0.8rem; width: 3px; background: var(--primary-text); opacity: 0.4 }
 .opens-exercise::before { top: 6px }
 
+/* It's striped like the part of a drawn sheet that has no braille. */
+.sheet-break { background: repeating-linear-gradient(135deg, #0000 0 5px, var(--border) 5px 7px) }
+
 .trim { border-radius: 3px; background: var(--trim) }
 .flagged { border-radius: 3px; background: #e0200f33; box-shadow: 0 0 0 1.5px #e0200f }
 

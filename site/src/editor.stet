@@ -47,6 +47,7 @@ view TypedLine(index: Int, line: MarkedLine) {
     class.heading={line.kind == :heading}
     class.in-exercise={line.kind is some(:exercise(_))}
     class.opens-exercise={line.kind == :exercise(0)}
+    class.sheet-break={line.is_break}
   >
     for at, piece in line.pieces key at {
       if piece.starts is some(side) {

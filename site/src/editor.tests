@@ -49,3 +49,9 @@ test "the start of a back looks different from the start of a sheet, and an empt
   flip_switch(tab)
   expect tab.texts(css(".sheet-start, .back-start")) == ["Sheet 2", "Sheet 3"]
 }
+
+test "a break looks different from text, and isn't embossed" {
+  tab = tab_with("Hello\n  ---  \n----\na --- b")
+  expect tab.count(css(".sheet-break")) == 1 and tab.count(css("#typed-1.sheet-break")) == 1
+  expect tab.texts(css(".sheet .print")) == ["Hello", "----", "a --- b"]
+}

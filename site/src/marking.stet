@@ -1,7 +1,7 @@
 // Cuts the typed text into pieces, so that the editor can mark some of them.
 import ./flags { Flag }
 import ./layout { Layout }
-import ./outline { Extract, Kind, lines_of }
+import ./outline { Extract, Kind, is_sheet_break, lines_of }
 import ./paper { Side }
 import ./trims { Saving }
 
@@ -10,13 +10,16 @@ pub type Mark = unmarked | flagged | trim
 // `starts` is the side that begins here, for any but the first.
 pub data Piece { text: Text, mark: Mark = :unmarked, starts: Side? = none }
 
-// An empty line has no kind.
-pub data MarkedLine { pieces: List<Piece>, kind: Kind? = none }
+// An empty line has no kind, and nor has a break.
+pub data MarkedLine { pieces: List<Piece>, is_break: Bool, kind: Kind? = none }
 
 pub fn mark_up(text: Str, layout: Layout, flags: [Flag], savings: [Saving]) -> List<MarkedLine> {
   // Each character is a piece at first, so that a column can index them.
-  var lines =
-    lines_of(text).map(chars => MarkedLine { pieces: chars.map(char => Piece { text: "{char}" }) })
+  var lines = lines_of(text).map(chars => MarkedLine {
+    pieces: chars.map(char => Piece { text: "{char}" }),
+    is_break: is_sheet_break(chars),
+  })
+
   for paragraph in layout.paragraphs { lines[paragraph.line].kind = paragraph.kind }
   for saving in savings {
     for trim in saving.trims { paint(edit lines, trim.cut, :trim) }
@@ -32,7 +35,7 @@ pub fn mark_up(text: Str, layout: Layout, flags: [Flag], savings: [Saving]) -> L
     lines[row.line].pieces[row.cells[0].column].starts = layout.paper.side(index)
   }
 
-  lines.map(line => MarkedLine { pieces: merged(line.pieces), kind: line.kind })
+  lines.map(line => MarkedLine { ..line, pieces: merged(line.pieces) })
 }
 
 fn paint(edit lines: List<MarkedLine>, extract: Extract, mark: Mark) {

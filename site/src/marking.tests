@@ -11,6 +11,7 @@ const openings: List<Text> = [
   "\n1. ",
   "\n(a) ",
   "\n>",
+  "\n---\n",
   "\nA crow sat on the pot",
 ]
 

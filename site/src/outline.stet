@@ -120,12 +120,31 @@ fn place_marked(edit above: List<Paragraph>, marks: Int) -> Kind {
   above[outer].kind.deeper()
 }
 
-pub fn words_start(chars: [Char]) -> Int {
-  // Only spaces are left out, and either marks or a heading's "#", but never both.
-  claim 0 <= result <= chars.size
-  claim (every column in 0..result { is_space(chars[column]) or chars[column] == '>' })
-    or (every column in 0..result { is_space(chars[column]) or chars[column] == '#' })
+// Whether a typed line is a break, which asks for a new sheet.
+pub fn is_sheet_break(chars: [Char]) -> Bool {
+  claim result == (any from in 0..chars.size - 2 {
+    every column, char in chars {
+      if from <= column < from + 3 { char == '-' } else { is_space(char) }
+    }
+  })
 
+  from = chars.find_where(char => not is_space(char)) else return false
+  ['-', '-', '-', ..] = chars[from..] else return false
+  chars[from + 3..].all(is_space)
+}
+
+pub fn words_start(chars: [Char]) -> Int {
+  // A break has no words. Otherwise only spaces are left out, and either marks or a heading's "#",
+  // but never both.
+  claim 0 <= result <= chars.size
+  claim if is_sheet_break(chars) {
+    result == chars.size
+  } else {
+    (every column in 0..result { is_space(chars[column]) or chars[column] == '>' })
+      or (every column in 0..result { is_space(chars[column]) or chars[column] == '#' })
+  }
+
+  if is_sheet_break(chars) { return chars.size }
   sign = if chars.first_where(char => not is_space(char)) == '>' { '>' } else { '#' }
   start = chars.find_where(char => not is_space(char) and char != sign) else return chars.size
   is_number_sign = start > 0 and chars[start - 1] == '#' and chars[start].is_digit()

@@ -161,3 +161,15 @@ test "what README.md says that a mark can't mend" {
   expect shape("I. x\n> (a) x\nA. Match.") == "011"
   expect shape("Read.\n> 10. That was her age.") == "01"
 }
+
+test "three hyphens alone have no words, but any other line with hyphens has" {
+  expect shape(each("---", "  ---  ", "\t---\u{a0}\r")) == ""
+  expect shape(each("--", "----", "a --- b", "--- b", "a ---", "--- ---", "> ---", "–––")) == "P"
+  expect shape("# ---\n- - -") == "H0"
+}
+
+test "a break leaves the levels that an empty line would" {
+  expect shape("1. Say.\n---\nHello") == "0P"
+  expect shape("1. Say.\n(a) x\n---\n(b) x\n---\n> x") == "0112"
+  expect shape("1. Who?\nA. M. K. Gandhi\n---\nB. Nehru\nC. Bose") == "0111"
+}

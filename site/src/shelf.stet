@@ -37,3 +37,4 @@ pub fn Shelf.write(edit self, id: Str, text: Str) {
 expect title_of("\n#\n# The  Crow\nOne day") == "The Crow"
 expect title_of(">\n> 3 > 2") == "3 > 2"
 expect title_of(" ") == "Untitled handout"
+expect title_of("---\n# The Crow") == "The Crow"
