@@ -1,8 +1,8 @@
 // Decides where each side ends when a sheet has two. They fill as in `paging`, except that what
 // fits on a sheet moves to the next front rather than run onto another.
 import ./paging {
-  Level, Span, covers, exercise_end, is_exercise, is_tied_together, side_end, splits_nothing,
-  wastes_nothing, whole_end,
+  Level, Span, covers, exercise_end, is_exercise, is_tied_together, side_end, side_end_before,
+  splits_nothing, wastes_nothing, whole_end,
 }
 
 // Whether these rows are an exercise, a part, or a line with its marked lines, and would end by the
@@ -87,14 +87,6 @@ fn back_of(rows: [Level], from: Int, room: Int) -> Span {
   stop = first_to_move(rows, from, room)
   turn = side_end_before(rows, from, room, stop)
   Span { from: turn, to: side_end_before(rows, turn, room, stop) }
-}
-
-// A side takes all that's left before `stop`, if it can. A heading that doesn't fit on a sheet with
-// what follows would otherwise go after it, and then have a sheet to itself.
-fn side_end_before(rows: [Level], from: Int, room: Int, stop: Int) -> Int {
-  proved require 0 <= from <= stop <= rows.size and room > 0
-
-  if stop - from <= room { stop } else { side_end(rows, from, room) }
 }
 
 // Where a back ends if its front begins at `from`, and nothing is moved to the next sheet.

@@ -14,6 +14,7 @@ pub view Editor() {
       <span><code>"(a)"</code>" part"</span>
       <span><code>">"</code>" inside the line above"</span>
       <span><code>"___"</code>" blank to fill in"</span>
+      <span><code>"---"</code>" new sheet"</span>
     </p>
     <div class="scroller">
       <div class="layers">

@@ -54,4 +54,6 @@ test "a break looks different from text, and isn't embossed" {
   tab = tab_with("Hello\n  ---  \n----\na --- b")
   expect tab.count(css(".sheet-break")) == 1 and tab.count(css("#typed-1.sheet-break")) == 1
   expect tab.texts(css(".sheet .print")) == ["Hello", "----", "a --- b"]
+  expect tab.texts(css("#typed-2 .sheet-start")) == ["Sheet 2"]
+  expect tab.texts(css(".syntax span")).has("--- new sheet")
 }

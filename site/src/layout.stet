@@ -1,6 +1,7 @@
 // Lays a handout out on sheets. The preview and the copied braille both come from here.
 import ./both_sides { keep_sheets_whole, kept_on_sheet, paginate_both_sides }
 import ./braille { translate }
+import ./breaks { find_asked_starts, is_asked_start }
 import ./cells { Cell }
 import ./fidelity { has_no_lookalikes, spells, typed_cells }
 import ./numbers { has_no_false_digits }
@@ -13,10 +14,10 @@ import ./wrapping { Margins, wrap }
 // Deeper parts than this aren't indented further, or they'd leave little room for words.
 const deepest_indented = 3
 
-pub data Row { cells: List<Cell>, line: Int, kind: Kind, is_tied: Bool, is_run_over: Bool }
+pub data Row { cells: List<Cell>, line: Int, kind: Kind, is_tied: Bool, is_run_over: Bool, follows_break: Bool }
 
 pub fn Row.level(self) -> Level {
-  Level { kind: @kind, is_tied: @is_tied, is_run_over: @is_run_over }
+  Level { kind: @kind, is_tied: @is_tied, is_run_over: @is_run_over, follows_break: @follows_break }
 }
 
 spec fn is_sound(row: [Cell], width: Int) -> Bool {
@@ -58,6 +59,7 @@ pub spec fn is_row_of(rows: [Row], at: Int, paragraphs: [Paragraph], index: Int)
     and is_at_level(row.kind, is_first, paragraph)
     and row.is_tied == (paragraph.marks > 0 or (is_above_mark and not is_first))
     and row.is_run_over == not is_first
+    and row.follows_break == (is_first and paragraph.follows_break)
 }
 
 pub spec fn keep_levels(rows: [Row], paragraphs: [Paragraph]) -> Bool {
@@ -80,6 +82,8 @@ pub type Layout {
   pub readonly paper: Paper,
   pub readonly paragraphs: List<Paragraph>,
   pub readonly rows: List<Row>,
+  // The rows where a break begins a sheet.
+  pub readonly asked_starts: List<Int>,
   pub readonly sides: List<Span>,
 }
   claim every row in @rows { is_sound(row.cells, @paper.width) }
@@ -98,7 +102,11 @@ pub type Layout {
     splits_nothing(@rows.map(row => row.level()), @paper.room(), side.to)
   }
   claim every side in @sides {
-    wastes_nothing(@rows.map(row => row.level()), @paper.room(), side.from, side.to)
+    @asked_starts.has(side.to)
+      or wastes_nothing(@rows.map(row => row.level()), @paper.room(), side.from, side.to)
+  }
+  claim every at: Int {
+    @asked_starts.has(at) == is_asked_start(@rows.map(row => row.level()), @paper, at)
   }
 
 pub fn Layout.new(text: Str, paper: Paper) -> Layout {
@@ -133,13 +141,14 @@ pub fn Layout.new(text: Str, paper: Paper) -> Layout {
     rows.append(added)
   }
 
-  sides = sides_of(rows.map(row => row.level()), paper)
-  Layout { paper, paragraphs, rows, sides }
+  levels = rows.map(row => row.level())
+  asked_starts = find_asked_starts(levels, paper)
+  Layout { paper, paragraphs, rows, asked_starts, sides: sides_of(levels, paper) }
 }
 
 pub fn sides_of(rows: [Level], paper: Paper) -> List<Span> {
-  room = paper.room()
-  if paper.is_two_sided { paginate_both_sides(rows, room) } else { paginate(rows, room) }
+  (room, starts) = (paper.room(), find_asked_starts(rows, paper))
+  if paper.is_two_sided { paginate_both_sides(rows, room) } else { paginate(rows, room, starts: starts) }
 }
 
 // Each level of an exercise starts two cells further in. Every row that runs over starts further in
@@ -169,6 +178,7 @@ pub fn rows_of(
   claim every row in result { row.line == paragraph.line }
   claim every at, row in result { is_at_level(row.kind, at == 0, paragraph) }
   claim every at, row in result { row.is_run_over == (at > 0) }
+  claim every at, row in result { row.follows_break == (at == 0 and paragraph.follows_break) }
   claim every at, row in result {
     row.is_tied == (paragraph.marks > 0 or (is_above_mark and at > 0))
   }
@@ -198,7 +208,8 @@ pub fn rows_of(
     // A row that runs over counts as a part of its paragraph, which keeps the two together.
     kind = if rows.is_empty() { paragraph.kind } else { paragraph.kind.deeper() }
     is_tied = paragraph.marks > 0 or (is_above_mark and not rows.is_empty())
-    rows.push(Row { cells, line: paragraph.line, kind, is_tied, is_run_over: at > 0 })
+    follows_break = paragraph.follows_break and at == 0
+    rows.push(Row { cells, line: paragraph.line, kind, is_tied, is_run_over: at > 0, follows_break })
   }
 
   rows

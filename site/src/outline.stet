@@ -24,6 +24,8 @@ pub data Paragraph {
   // How many ">" come before its words.
   marks: Size,
   kind: Kind,
+  // Whether there's a break between this and the paragraph above.
+  follows_break: Bool,
 }
 
 // Part of a typed line: the characters from the column `from` up to, but not including, `to`.
@@ -42,11 +44,17 @@ pub spec fn are_paragraphs_of(paragraphs: [Paragraph], lines: [List<Char>]) -> B
       and paragraph.start == words_start(paragraph.chars)
       and paragraph.start < paragraph.chars.size
       and paragraph.marks == marks_of(paragraph.chars)
+      and paragraph.follows_break == has_break_after(paragraphs[..at], lines, paragraph.line)
       and (every earlier in 0..at { paragraphs[earlier].line < paragraph.line })
   })
     and (every line, chars in lines {
       words_start(chars) == chars.size or (any paragraph in paragraphs { paragraph.line == line })
     })
+}
+
+// Whether any typed line after these paragraphs, and before the line `end`, is a break.
+spec fn has_break_after(above: [Paragraph], lines: [List<Char>], end: Int) -> Bool {
+  any line, chars in lines { (above.last()?.line else -1) < line < end and is_sheet_break(chars) }
 }
 
 // Whether `outer` is the nearest paragraph above `at` that has fewer marks, and isn't a heading.
@@ -85,7 +93,8 @@ pub fn read_outline(text: Str) -> List<Paragraph> {
   claim are_paragraphs_of(result, lines_of(text))
   claim follow_marks(result)
 
-  var paragraphs = List<Paragraph>(), nesting = Nesting {}, follows_gap = false
+  var paragraphs = List<Paragraph>(), nesting = Nesting {}
+  var follows_gap = false, follows_break = false
   lines = lines_of(text)
   for line, chars in lines {
     // No line so far has been lost.
@@ -97,14 +106,17 @@ pub fn read_outline(text: Str) -> List<Paragraph> {
     marks = marks_of(chars)
     if start == chars.size {
       follows_gap = true
+      if is_sheet_break(chars) { follows_break = true }
     } else if marks > 0 {
       // The lines with no marks are read as if this one weren't there.
       kind = place_marked(edit paragraphs, marks)
-      paragraphs.push(Paragraph { line, chars, start, marks, kind })
+      paragraphs.push(Paragraph { line, chars, start, marks, kind, follows_break })
+      follows_break = false
     } else {
       kind = nesting.place(chars, start, follows_gap, lines[line + 1..])
-      paragraphs.push(Paragraph { line, chars, start, marks, kind })
+      paragraphs.push(Paragraph { line, chars, start, marks, kind, follows_break })
       follows_gap = false
+      follows_break = false
     }
   }
 

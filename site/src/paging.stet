@@ -7,8 +7,13 @@ pub data Span { from: Int, to: Int }
 pub fn Span.is_empty(self) -> Bool { @from == @to }
 
 // The rows of a marked line are tied. So are those that the line above it runs over onto. Every row
-// of a typed line but its first is a run-over.
-pub data Level { kind: Kind, is_tied: Bool = false, is_run_over: Bool = false }
+// of a typed line but its first is a run-over, and only the first can follow a break.
+pub data Level {
+  kind: Kind,
+  is_tied: Bool = false,
+  is_run_over: Bool = false,
+  follows_break: Bool = false,
+}
 
 // Whether a row could be a part of an earlier one. Only tied rows are parts of a tied one, though
 // the "(i)" of "1. (a) / > x / (i)" is deeper than the "x".
@@ -58,23 +63,43 @@ pub spec fn wastes_nothing(rows: [Level], room: Int, from: Int, to: Int) -> Bool
   rows[to].kind == :heading or exercise_end(rows, to) - from > room
 }
 
-// `room` is the number of rows that a side holds.
-pub fn paginate(rows: [Level], room: Int) -> List<Span> {
-  proved require room > 0
+// `room` is the number of rows that a side holds. A sheet has to begin at each row in `starts`.
+pub fn paginate(rows: [Level], room: Int, starts: [Int] = []) -> List<Span> {
+  proved require room > 0 and starts.is_sorted()
+  proved require every at in starts { 0 < at < rows.size and splits_nothing(rows, room, at) }
   claim covers(result, rows.size)
   claim every side in result { 0 <= side.from < side.to <= min(side.from + room, rows.size) }
 
   claim every side in result { splits_nothing(rows, room, side.to) }
-  claim every side in result { wastes_nothing(rows, room, side.from, side.to) }
+  claim every side in result {
+    starts.has(side.to) or wastes_nothing(rows, room, side.from, side.to)
+  }
+
+  claim every at in starts {
+    any side in result { side.from == at }
+  }
 
   var sides = List<Span>(), from = 0
   while from < rows.size {
-    to = side_end(rows, from, room)
+    to = side_end_before(rows, from, room, next_start(starts, from) else rows.size)
     sides.push(Span { from, to })
     from = to
   }
 
   sides
+}
+
+// The first of `starts` that's after the row `from`.
+pub fn next_start(starts: [Int], from: Int) -> Int? {
+  starts.get(starts.partition_point(at => at <= from))
+}
+
+// A side takes all that's left before `stop`, if it can. A heading that doesn't fit on a sheet with
+// what follows would otherwise go after it, and then have a sheet to itself.
+pub fn side_end_before(rows: [Level], from: Int, room: Int, stop: Int) -> Int {
+  proved require 0 <= from <= stop <= rows.size and room > 0
+
+  if stop - from <= room { stop } else { side_end(rows, from, room) }
 }
 
 pub fn side_end(rows: [Level], from: Int, room: Int) -> Int {
@@ -104,6 +129,8 @@ fn kept_end(rows: [Level], at: Int, room: Int) -> Int {
   claim if whole_end(rows, at, room) is some(end) { result == end }
 
   for next in at..min(at + room, rows.size) {
+    // A heading isn't kept with what's beyond a break.
+    if next > at and rows[next].follows_break and rows[next - 1].kind == :heading { break }
     end = whole_end(rows, next, room) else continue
     return if end - at <= room { end } else { at + 1 }
   }

@@ -110,6 +110,7 @@ fn opening_of(row: Row) -> Text { print_of(row.cells).words().list().first_items
 fn spare_note(layout: Layout, next: Int, spare: Int) -> Text {
   lines = spare.with_noun("line", "lines")
   row = layout.rows.get(next) else return "{lines} to spare"
+  if layout.asked_starts.has(next) { return "{lines} left empty, since you asked for a new sheet" }
   opening = opening_of(row)
   if row.kind == :heading {
     "{lines} left empty, to keep “{opening}” with what follows"

@@ -76,3 +76,9 @@ test "an empty back's note goes when the back is needed" {
   expect tab.count(css(".empty-back")) == 0
   expect tab.texts(css("#sheet-1-back .print")) == ["Hello"]
 }
+
+test "a sheet that ends at a break says so" {
+  tab = tab_with(hellos(2) + "---\n" + each("Hello", "# Answers"))
+  expect tab.texts(css(".spare"))
+    == ["23 lines left empty, since you asked for a new sheet", "24 lines to spare"]
+}

@@ -1,0 +1,47 @@
+// Finds the rows where the teacher's breaks begin a sheet. A break that's inside something that
+// has to stay whole waits until that ends.
+import ./paging { Level, splits_nothing, whole_end }
+import ./paper { Paper }
+
+// Whether a sheet can begin at the row `at` without splitting anything that has to stay whole.
+pub spec fn is_free(rows: [Level], paper: Paper, at: Int) -> Bool {
+  splits_nothing(rows, paper.room(), at)
+}
+
+// Whether this is the first row after some break where a sheet can begin. The top doesn't count.
+pub spec fn is_asked_start(rows: [Level], paper: Paper, at: Int) -> Bool {
+  0 < at < rows.size
+    and is_free(rows, paper, at)
+    and (any asked in 1..=at {
+      rows[asked].follows_break and (every held in asked..at { not is_free(rows, paper, held) })
+    })
+}
+
+pub fn find_asked_starts(rows: [Level], paper: Paper) -> List<Int> {
+  claim every at: Int { result.has(at) == is_asked_start(rows, paper, at) }
+  claim result.is_sorted()
+
+  var starts = List<Int>(), is_waiting = false
+  for at in 1..rows.size {
+    if rows[at].follows_break { is_waiting = true }
+    if is_waiting and not is_held(rows, paper, at) {
+      starts.push(at)
+      is_waiting = false
+    }
+  }
+
+  starts
+}
+
+// Whether the row at `at` has to stay with the one above it.
+fn is_held(rows: [Level], paper: Paper, at: Int) -> Bool {
+  proved require 0 < at < rows.size
+  claim result == not is_free(rows, paper, at)
+
+  room = paper.room()
+  for from in max(at - room, 0)..at {
+    if whole_end(rows, from, room) is some(end) and end > at { return true }
+  }
+
+  false
+}
