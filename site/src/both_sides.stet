@@ -1,8 +1,8 @@
 // Decides where each side ends when a sheet has two. They fill as in `paging`, except that what
 // fits on a sheet moves to the next front rather than run onto another.
 import ./paging {
-  Level, Span, covers, exercise_end, is_exercise, is_tied_together, side_end, side_end_before,
-  splits_nothing, wastes_nothing, whole_end,
+  Level, Span, covers, exercise_end, is_exercise, is_tied_together, next_start, side_end,
+  side_end_before, splits_nothing, wastes_nothing, whole_end,
 }
 
 // Whether these rows are an exercise, a part, or a line with its marked lines, and would end by the
@@ -33,36 +33,50 @@ pub spec fn is_worth_moving(rows: [Level], room: Int, front: Int, at: Int) -> Bo
     })
 }
 
-// Whether each back ends where a sheet can, and only a back that has to be is empty.
-pub spec fn keep_sheets_whole(sides: [Span], rows: [Level], room: Int) -> Bool {
+// Whether each back ends where a sheet can, and is empty only if it has to be or one of `starts`
+// comes next.
+pub spec fn keep_sheets_whole(sides: [Span], rows: [Level], room: Int, starts: [Int]) -> Bool {
   every index, side in sides {
     if index % 2 == 0 {
       not side.is_empty()
     } else {
       can_end_sheet(rows, room, side.to)
-        and (not side.is_empty() or is_worth_moving(rows, room, sides[index - 1].from, side.to))
+        and (not side.is_empty()
+          or starts.has(side.to)
+          or is_worth_moving(rows, room, sides[index - 1].from, side.to))
     }
   }
 }
 
-// Fronts and backs take turns. An empty back has no rows, and the last one is left out.
-pub fn paginate_both_sides(rows: [Level], room: Int) -> List<Span> {
-  proved require room > 0
+// Fronts and backs take turns. An empty back has no rows, and the last one is left out. A sheet has
+// to begin at each row in `starts`.
+pub fn paginate_both_sides(rows: [Level], room: Int, starts: [Int]) -> List<Span> {
+  proved require room > 0 and starts.is_sorted()
+  proved require every at in starts {
+    0 < at < rows.size and splits_nothing(rows, room, at) and can_end_sheet(rows, room, at)
+  }
+
   claim covers(result, rows.size)
   claim every side in result {
     0 <= side.from <= side.to <= min(side.from + room, rows.size)
   }
 
   claim every side in result { splits_nothing(rows, room, side.to) }
-  claim every side in result { wastes_nothing(rows, room, side.from, side.to) }
-  claim keep_sheets_whole(result, rows, room)
+  claim every side in result {
+    starts.has(side.to) or wastes_nothing(rows, room, side.from, side.to)
+  }
+
+  claim keep_sheets_whole(result, rows, room, starts)
+  claim every at in starts {
+    any index, side in result { side.from == at and index % 2 == 0 }
+  }
 
   var sides = List<Span>(), from = 0
   while from < rows.size {
     // Each sheet so far has both its sides, so the next side is a front.
     invariant from == rows.size or sides.size % 2 == 0
 
-    back = back_of(rows, from, room)
+    back = back_of(rows, from, room, next_start(starts, from) else rows.size)
     sides.push(Span { from, to: back.from })
     if back.from < rows.size { sides.push(back) }
     from = back.to
@@ -71,20 +85,19 @@ pub fn paginate_both_sides(rows: [Level], room: Int) -> List<Span> {
   sides
 }
 
-// The rows on the back of the sheet that begins at `from`.
-fn back_of(rows: [Level], from: Int, room: Int) -> Span {
-  proved require 0 <= from < rows.size and room > 0 and can_end_sheet(rows, room, from)
+// The rows on the back of the sheet that begins at `from`, and that has to end by `limit`.
+fn back_of(rows: [Level], from: Int, room: Int, limit: Int) -> Span {
+  proved require 0 <= from < limit <= rows.size and room > 0 and can_end_sheet(rows, room, from)
+  proved require splits_nothing(rows, room, limit) and can_end_sheet(rows, room, limit)
   claim from < result.from <= from + room
-  claim result.from <= result.to <= min(result.from + room, rows.size)
+  claim result.from <= result.to <= min(result.from + room, limit)
   claim splits_nothing(rows, room, result.from) and splits_nothing(rows, room, result.to)
-  claim wastes_nothing(rows, room, from, result.from)
-  claim wastes_nothing(rows, room, result.from, result.to)
+  claim result.from == limit or wastes_nothing(rows, room, from, result.from)
+  claim result.to == limit or wastes_nothing(rows, room, result.from, result.to)
   claim can_end_sheet(rows, room, result.to)
-  claim if result.is_empty() and result.to < rows.size {
-    is_worth_moving(rows, room, from, result.to)
-  }
+  claim if result.is_empty() and result.to < limit { is_worth_moving(rows, room, from, result.to) }
 
-  stop = first_to_move(rows, from, room)
+  stop = first_to_move(rows, from, room, limit)
   turn = side_end_before(rows, from, room, stop)
   Span { from: turn, to: side_end_before(rows, turn, room, stop) }
 }
@@ -98,15 +111,17 @@ pub fn back_end(rows: [Level], from: Int, room: Int) -> Int {
   if turn < rows.size { side_end(rows, turn, room) } else { turn }
 }
 
-// The first row that has to leave the sheet that begins at `from`, or the end if there's none.
-fn first_to_move(rows: [Level], from: Int, room: Int) -> Int {
-  proved require 0 <= from < rows.size and room > 0
-  claim from < result <= rows.size
+// The first row that has to leave the sheet that begins at `from`, or `limit` if there's none
+// before that.
+fn first_to_move(rows: [Level], from: Int, room: Int, limit: Int) -> Int {
+  proved require 0 <= from < limit <= rows.size and room > 0
+  proved require splits_nothing(rows, room, limit) and can_end_sheet(rows, room, limit)
+  claim from < result <= limit
   claim splits_nothing(rows, room, result)
-  claim result == rows.size
+  claim result == limit
     or rows[result].kind == :heading
     or exercise_end(rows, result) - result > room
-  claim result == rows.size or is_worth_moving(rows, room, from, result)
+  claim result == limit or is_worth_moving(rows, room, from, result)
 
   // Whatever begins before it, and fits on a sheet but not on a side, ends on this sheet.
   claim every start in from..min(result, from + 2 * room) {
@@ -116,17 +131,17 @@ fn first_to_move(rows: [Level], from: Int, room: Int) -> Int {
   }
 
   foot = back_end(rows, from, room)
-  for at in from + 1..min(from + 2 * room + 1, rows.size) {
+  for at in from + 1..min(from + 2 * room + 1, limit) {
     invariant every start in from..at {
       every end in start + room + 1..=rows.size {
         if fits_on_sheet(rows, room, start, end) { end <= foot }
       }
     }
 
-    if kept_on_sheet(rows, at, room) is some(kept) and kept.to > foot { return at }
+    if kept_on_sheet(rows, at, room) is some(kept) and foot < kept.to <= limit { return at }
   }
 
-  rows.size
+  limit
 }
 
 // The exercise or part, too long for a side, that the typed line at `at` has to share a sheet with.

@@ -1,11 +1,13 @@
 // Finds the rows where the teacher's breaks begin a sheet. A break that's inside something that
 // has to stay whole waits until that ends.
-import ./paging { Level, splits_nothing, whole_end }
+import ./both_sides { back_end, can_end_sheet }
+import ./paging { Level, exercise_end, splits_nothing, whole_end }
 import ./paper { Paper }
 
 // Whether a sheet can begin at the row `at` without splitting anything that has to stay whole.
 pub spec fn is_free(rows: [Level], paper: Paper, at: Int) -> Bool {
   splits_nothing(rows, paper.room(), at)
+    and (not paper.is_two_sided or can_end_sheet(rows, paper.room(), at))
 }
 
 // Whether this is the first row after some break where a sheet can begin. The top doesn't count.
@@ -39,8 +41,13 @@ fn is_held(rows: [Level], paper: Paper, at: Int) -> Bool {
   claim result == not is_free(rows, paper, at)
 
   room = paper.room()
-  for from in max(at - room, 0)..at {
+  for from in max(at - room * paper.sides_per_sheet(), 0)..at {
+    if exercise_end(rows, from) <= at { continue }
     if whole_end(rows, from, room) is some(end) and end > at { return true }
+    if not paper.is_two_sided or rows[from].is_run_over { continue }
+    if whole_end(rows, from, back_end(rows, from, room) - from) is some(end) and end > at {
+      return true
+    }
   }
 
   false

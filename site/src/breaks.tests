@@ -3,6 +3,7 @@ import ./layout { Layout }
 import ./output { handout_text }
 
 const small = Paper { height: 5 }
+const two_sided = Paper { height: 5, is_two_sided: true }
 
 // How many rows each side has.
 fn sides(text: Str, on: Paper = small) -> List<Int> {
@@ -43,6 +44,8 @@ test "a heading just above a break stays where it is" {
 test "numbers count on past a break" {
   laid_out = Layout(hellos(2) + "---\nHello", Paper { ..small, is_numbered: true })
   expect [0, 1].map(index => number_on(laid_out, index)) == ["⠼⠁", "⠼⠃"]
+  on_both = Layout(hellos(2) + "---\nHello", Paper { ..two_sided, is_numbered: true })
+  expect [0, 2].map(index => number_on(on_both, index)) == ["⠼⠁", "⠼⠉"]
 }
 
 test "a break waits for the end of an exercise that fits on a sheet" {
@@ -63,4 +66,27 @@ test "in an exercise that's too long for a sheet, a break waits only for a part 
   expect sides("1. Say.\n---\n(a) x\n(b) x\n{rest}") == [1, 5]
   expect sides("1. Say.\n(a) x\n---\n(i) x\n(b) x\n{rest}") == [3, 4]
   expect sides("1. Say.\n---\n> x\n(b) x\n{rest}") == [2, 4]
+}
+
+test "on both sides, a fresh sheet is the next front" {
+  text = hellos(2) + "---\nHello"
+  expect sides(text, on: two_sided) == [2, 0, 1]
+  expect handout_text(Layout(text, two_sided), :ascii)
+    == "  ,HELLO\r\n  ,HELLO\r\n\u{c}\r\n\u{c}  ,HELLO\r\n"
+  expect sides(hellos(5) + "---\nHello", on: two_sided) == [5, 0, 1]
+  expect sides(hellos(7) + "---\nHello", on: two_sided) == [5, 2, 1]
+  expect sides(hellos(10) + "---\nHello\n---", on: two_sided) == [5, 5, 1]
+}
+
+test "on both sides, a heading above a break doesn't move with a longer exercise below it" {
+  expect sides(hellos(6) + "# Test\n---\n" + exercise_of(7), on: two_sided) == [5, 2, 5, 2]
+  expect sides(hellos(6) + "# Test\n---\n# Words\n" + exercise_of(7), on: two_sided) == [5, 2, 5, 3]
+}
+
+test "on both sides, a break waits for an exercise that fits on the two of a sheet" {
+  opening = exercise_of(2) + "---\n"
+  expect sides(opening + "- x\n".repeat(8) + "2. Say.", on: two_sided) == [5, 5, 1]
+  expect sides(opening + "- x\n".repeat(4) + "2. Say.", on: two_sided) == [1, 5, 1]
+  expect sides("1. Say.\n---\n" + "- x\n".repeat(6) + "2. Say.", on: two_sided) == [5, 2, 1]
+  expect sides("1. Say.\n---\n" + "- x\n".repeat(10), on: two_sided) == [1, 0, 5, 5]
 }

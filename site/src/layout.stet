@@ -94,7 +94,7 @@ pub type Layout {
     0 <= side.from <= side.to <= min(side.from + @paper.room(), @rows.size)
   }
   claim if @paper.is_two_sided {
-    keep_sheets_whole(@sides, @rows.map(row => row.level()), @paper.room())
+    keep_sheets_whole(@sides, @rows.map(row => row.level()), @paper.room(), @asked_starts)
   } else {
     every side in @sides { not side.is_empty() }
   }
@@ -107,6 +107,9 @@ pub type Layout {
   }
   claim every at: Int {
     @asked_starts.has(at) == is_asked_start(@rows.map(row => row.level()), @paper, at)
+  }
+  claim every at in @asked_starts {
+    any index, side in @sides { side.from == at and (index % 2 == 0 or not @paper.is_two_sided) }
   }
 
 pub fn Layout.new(text: Str, paper: Paper) -> Layout {
@@ -148,7 +151,7 @@ pub fn Layout.new(text: Str, paper: Paper) -> Layout {
 
 pub fn sides_of(rows: [Level], paper: Paper) -> List<Span> {
   (room, starts) = (paper.room(), find_asked_starts(rows, paper))
-  if paper.is_two_sided { paginate_both_sides(rows, room) } else { paginate(rows, room, starts: starts) }
+  if paper.is_two_sided { paginate_both_sides(rows, room, starts) } else { paginate(rows, room, starts: starts) }
 }
 
 // Each level of an exercise starts two cells further in. Every row that runs over starts further in
@@ -230,11 +233,11 @@ pub fn Layout.rows_on_last_sheet(self) -> Int {
   @rows.size - @sides[(@sheet_count() - 1) * @paper.sides_per_sheet()].from
 }
 
-// The first row of the exercise or part that an empty back keeps together. Headings and opening
-// lines may come between the two.
+// The first row of the exercise or part that an empty back keeps together, if no break left it
+// empty. Headings and opening lines may come between the two.
 pub fn Layout.kept_after(self, back: Span) -> read Row {
   kept = kept_on_sheet(@rows.map(row => row.level()), back.to, @paper.room())
-    else panic("a back is left empty only for what has to share a sheet")
+    else panic("a back is left empty only by a break, or for what has to share a sheet")
   @rows[kept.from]
 }
 

@@ -49,7 +49,11 @@ view EmptyBack(layout: Layout, index: Int) {
 
   <p class="empty-back" id={anchor_of(side)}>
     <b>{title_of(side, layout)}</b>
-    " is left empty, to keep “{opening_of(layout.kept_after(span))}…” together on one sheet."
+    if layout.asked_starts.has(span.to) {
+      " is left empty, since you asked for a new sheet."
+    } else {
+      " is left empty, to keep “{opening_of(layout.kept_after(span))}…” together on one sheet."
+    }
   </p>
 }
 

@@ -82,3 +82,11 @@ test "a sheet that ends at a break says so" {
   expect tab.texts(css(".spare"))
     == ["23 lines left empty, since you asked for a new sheet", "24 lines to spare"]
 }
+
+test "an empty back says whether a break left it empty, or an exercise did" {
+  tab = two_sided_tab(hellos(2) + "---\n" + hellos(4) + exercise_of(7))
+  expect tab.texts(css(".empty-back")) == [
+    "Sheet 1 of 3, back is left empty, since you asked for a new sheet.",
+    "Sheet 2 of 3, back is left empty, to keep “1. Say.…” together on one sheet.",
+  ]
+}
