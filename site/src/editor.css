@@ -51,6 +51,18 @@ textarea {
 
 /* It's striped like the part of a drawn sheet that has no braille. */
 .sheet-break { background: repeating-linear-gradient(135deg, #0000 0 5px, var(--border) 5px 7px) }
+.waiting {
+  position: absolute;
+  top: 3px;
+  right: -4rem;
+  padding: 0 0.45rem;
+  border: 1px solid var(--muted-foreground);
+  border-radius: 6px;
+  background: var(--card);
+  color: var(--foreground);
+  font-size: 0.7rem;
+  line-height: 18px;
+}
 
 .trim { border-radius: 3px; background: var(--trim) }
 .flagged { border-radius: 3px; background: #e0200f33; box-shadow: 0 0 0 1.5px #e0200f }

@@ -50,6 +50,7 @@ view TypedLine(index: Int, line: MarkedLine) {
     class.opens-exercise={line.kind == :exercise(0)}
     class.sheet-break={line.is_break}
   >
+    if line.is_waiting { <b class="waiting">"Waits, to keep these lines together"</b> }
     for at, piece in line.pieces key at {
       if piece.starts is some(side) {
         if side.face == :back {

@@ -57,3 +57,13 @@ test "a break looks different from text, and isn't embossed" {
   expect tab.texts(css("#typed-2 .sheet-start")) == ["Sheet 2"]
   expect tab.texts(css(".syntax span")).has("--- new sheet")
 }
+
+test "a break says that it waits, for just as long as its exercise fits on a sheet" {
+  tab = two_sided_tab("---\n1. Say.\n---\n" + "- x\n".repeat(6) + "2. Say.\n---\nHello\n---")
+  expect tab.count(css(".sheet-break")) == 4 and tab.count(css(".waiting")) == 1
+  expect tab.texts(css("#typed-2 .waiting")) == ["Waits, to keep these lines together"]
+  expect tab.texts(css(".typed:has(.sheet-start)")) == ["Sheet 2 2. Say.", "Sheet 3 Hello"]
+  flip_switch(tab)
+  expect tab.count(css(".waiting")) == 0
+  expect tab.texts(css("#typed-3 .sheet-start")) == ["Sheet 2"]
+}

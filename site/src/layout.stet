@@ -233,6 +233,12 @@ pub fn Layout.rows_on_last_sheet(self) -> Int {
   @rows.size - @sides[(@sheet_count() - 1) * @paper.sides_per_sheet()].from
 }
 
+// Whether the break on this typed line is inside something that has to stay whole.
+pub fn Layout.is_break_waiting(self, line: Int) -> Bool {
+  below = @rows.count(row => row.line < line)
+  0 < below < @rows.size and not @asked_starts.has(below)
+}
+
 // The first row of the exercise or part that an empty back keeps together, if no break left it
 // empty. Headings and opening lines may come between the two.
 pub fn Layout.kept_after(self, back: Span) -> read Row {

@@ -11,7 +11,12 @@ pub type Mark = unmarked | flagged | trim
 pub data Piece { text: Text, mark: Mark = :unmarked, starts: Side? = none }
 
 // An empty line has no kind, and nor has a break.
-pub data MarkedLine { pieces: List<Piece>, is_break: Bool, kind: Kind? = none }
+pub data MarkedLine {
+  pieces: List<Piece>,
+  is_break: Bool,
+  is_waiting: Bool = false,
+  kind: Kind? = none,
+}
 
 pub fn mark_up(text: Str, layout: Layout, flags: [Flag], savings: [Saving]) -> List<MarkedLine> {
   // Each character is a piece at first, so that a column can index them.
@@ -21,6 +26,10 @@ pub fn mark_up(text: Str, layout: Layout, flags: [Flag], savings: [Saving]) -> L
   })
 
   for paragraph in layout.paragraphs { lines[paragraph.line].kind = paragraph.kind }
+  for index, edit line in lines {
+    line.is_waiting = line.is_break and layout.is_break_waiting(index)
+  }
+
   for saving in savings {
     for trim in saving.trims { paint(edit lines, trim.cut, :trim) }
   }
