@@ -91,3 +91,16 @@ test "the note about the last sheet counts the lines on both its sides" {
     expect tab.has_text(css(".verdict"), "The last sheet has {on_last_sheet} lines.")
   }
 }
+
+test "a trim is suggested if it saves a sheet before a break, but not if the break would undo that" {
+  tab = two_sided_tab(hellos(4) + "{story}\n---\n" + hellos(5))
+  flip_switch(tab)
+  expect tab.texts(css(".sheet header span")) == ["5 of 5 lines", "1 of 5 lines", "5 of 5 lines"]
+  expect tab.texts(css(".savings h2")) == ["One small trim would fit this on 2 sheets"]
+  expect tab.has_text(css(".savings > p"), "Shorten this to save 12 sheets in all.")
+  expect tab.texts(css(".savings mark")) == ["again"]
+
+  tab.type("Handout text", "{story}\n---\n" + hellos(4))
+  expect tab.texts(css(".sheet header span")) == ["2 of 5 lines", "4 of 5 lines"]
+  expect tab.count(css(".savings")) == 0
+}

@@ -36,7 +36,7 @@ pub view HandoutsMenu() {
     <menus.MenuItem disabled={desk.text.is_empty()} on.click={start(desk.text)}>
       <Icon name={icons.files}/>"Duplicate this one"
     </menus.MenuItem>
-    <menus.MenuItem disabled={desk.text.is_empty()} on.click={Window.print()}>
+    <menus.MenuItem disabled={desk.laid_out.sides.is_empty()} on.click={Window.print()}>
       <Icon name={icons.printer}/>"Print a teacher’s copy"
     </menus.MenuItem>
     <menus.MenuItem disabled={desk.text.is_empty()} on.click={delete_handout()}>

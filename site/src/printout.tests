@@ -67,8 +67,17 @@ test "on both sides, a printout names each side that has braille, and leaves out
     == ["Sheet 1 of 2, front", "Sheet 2 of 2, front", "Sheet 2 of 2, back"]
 }
 
+test "a printout leaves out a back that a break left empty" {
+  set_time_limit(120s)
+  tab = two_sided_tab(hellos(2) + "---\nHello")
+  tab.set_printing(true)
+  expect not tab.is_visible(css(".empty-back"))
+  expect tab.bounding_boxes(css(".sheet")).size == 2
+  expect tab.texts(css(".sheet h3")) == ["Sheet 1 of 2, front", "Sheet 2 of 2, front"]
+}
+
 test "an empty handout has nothing to print" {
-  tab = tab_with("")
+  tab = tab_with(each("", "---"))
   tab.click("My handouts")
   expect tab.is_disabled("Print a teacher’s copy")
 }

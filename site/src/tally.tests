@@ -111,3 +111,14 @@ test "both sides fit on a phone, and a miniature leads to its own side" {
   top = tab.bounding_box(css(".desk")).y
   expect becomes_true(5s, () => (tab.bounding_box(css("#sheet-2-back")).y - top).abs() < 20.0)
 }
+
+test "the tally counts the sheets that a break asks for" {
+  tab = two_sided_tab(hellos(2) + "---\nHello")
+  expect figures(tab) == ["2 sheets", "(2 sides)", "24 in all"]
+  expect tab.attribute(css(".pair .unused"), "aria-label") == "Go to sheet 1, back"
+  flip_switch(tab)
+  expect figures(tab) == ["2 sheets", "24 in all"]
+  tab.type("Handout text", "---")
+  expect figures(tab) == ["0 sheets", "0 in all"]
+  expect tab.is_visible("Type or paste a handout, and its braille will appear here.")
+}

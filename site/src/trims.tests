@@ -57,6 +57,7 @@ const samples: List<Text> = [
   "(a) {wall}",
   "> {pot}",
   ">>a",
+  "---",
   "A CROW SAT ON A POT",
   "a",
   "{pot} {wall} 3b?",
@@ -203,4 +204,9 @@ test "one row can save a sheet by letting a longer exercise stay on it" {
 
   // Here the exercise moves either way, though the trim would leave its sides fuller.
   expect checked_savings("{wall}\na\nb\nc\n{exercise}\nd\ne\nf\ng", paper).is_empty()
+}
+
+test "a trim that lets an exercise fit on a sheet counts on a break in it waiting" {
+  found = checked_savings("1. {pot}\n- x\n---\n- x\n- x\n- x", small)
+  expect found.map(saving => saving.sheets) == [1]
 }
