@@ -83,6 +83,12 @@ test "on both sides, a heading above a break doesn't move with a longer exercise
   expect sides(hellos(6) + "# Test\n---\n# Words\n" + exercise_of(7), on: two_sided) == [5, 2, 5, 3]
 }
 
+test "a heading above a break stays where it is, even if a sheet would begin there anyway" {
+  above = hellos(4) + long_heading
+  expect sides(above + exercise_of(10), on: two_sided) == [4, 2, 5, 5]
+  expect sides(above + "---\n" + exercise_of(10), on: two_sided) == [5, 1, 5, 5]
+}
+
 test "on both sides, a break waits for an exercise that fits on the two of a sheet" {
   opening = exercise_of(2) + "---\n"
   expect sides(opening + "- x\n".repeat(8) + "2. Say.", on: two_sided) == [5, 5, 1]

@@ -14,7 +14,14 @@ import ./wrapping { Margins, wrap }
 // Deeper parts than this aren't indented further, or they'd leave little room for words.
 const deepest_indented = 3
 
-pub data Row { cells: List<Cell>, line: Int, kind: Kind, is_tied: Bool, is_run_over: Bool, follows_break: Bool }
+pub data Row {
+  cells: List<Cell>,
+  line: Int,
+  kind: Kind,
+  is_tied: Bool,
+  is_run_over: Bool,
+  follows_break: Bool,
+}
 
 pub fn Row.level(self) -> Level {
   Level { kind: @kind, is_tied: @is_tied, is_run_over: @is_run_over, follows_break: @follows_break }
@@ -109,7 +116,9 @@ pub type Layout {
     @asked_starts.has(at) == is_asked_start(@rows.map(row => row.level()), @paper, at)
   }
   claim every at in @asked_starts {
-    any index, side in @sides { side.from == at and (index % 2 == 0 or not @paper.is_two_sided) }
+    any index, side in @sides {
+      side.from == at and (index % 2 == 0 or not @paper.is_two_sided)
+    }
   }
 
 pub fn Layout.new(text: Str, paper: Paper) -> Layout {
@@ -151,7 +160,11 @@ pub fn Layout.new(text: Str, paper: Paper) -> Layout {
 
 pub fn sides_of(rows: [Level], paper: Paper) -> List<Span> {
   (room, starts) = (paper.room(), find_asked_starts(rows, paper))
-  if paper.is_two_sided { paginate_both_sides(rows, room, starts) } else { paginate(rows, room, starts: starts) }
+  if paper.is_two_sided {
+    paginate_both_sides(rows, room, starts)
+  } else {
+    paginate(rows, room, starts: starts)
+  }
 }
 
 // Each level of an exercise starts two cells further in. Every row that runs over starts further in
@@ -212,7 +225,14 @@ pub fn rows_of(
     kind = if rows.is_empty() { paragraph.kind } else { paragraph.kind.deeper() }
     is_tied = paragraph.marks > 0 or (is_above_mark and not rows.is_empty())
     follows_break = paragraph.follows_break and at == 0
-    rows.push(Row { cells, line: paragraph.line, kind, is_tied, is_run_over: at > 0, follows_break })
+    rows.push(Row {
+      cells,
+      line: paragraph.line,
+      kind,
+      is_tied,
+      is_run_over: at > 0,
+      follows_break,
+    })
   }
 
   rows

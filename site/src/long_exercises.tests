@@ -43,6 +43,17 @@ fn made_up(seed: Int, room: Int) -> Text {
   text
 }
 
+// Puts breaks anywhere among the typed lines.
+fn with_breaks(text: Str, seed: Int) -> Text {
+  var dice = random.new(seed), broken = ""
+  for line in text.split('\n') {
+    while dice.below(10) == 0 { broken.add("---\n") }
+    broken.add("{line}\n")
+  }
+
+  broken
+}
+
 // The first row of a paragraph, or the end of the rows after the last.
 fn first_row(layout: Layout, at: Int) -> Int {
   line = layout.paragraphs.get(at)?.line else return layout.rows.size
@@ -82,12 +93,53 @@ fn first_moved(layout: Layout, at: Int, whole: Span) -> Int {
   first_row(layout, first)
 }
 
-fn right_sides(layout: Layout) -> List<Span> {
-  (room, end) = (layout.paper.room(), layout.rows.size)
-  var done = List<Span>(), ahead = alone(layout, 0, end), placed = 0
+// The rows where breaks begin a sheet. Each waits for the end of any whole that fits on one.
+fn right_starts(text: Str, layout: Layout) -> List<Int> {
+  kept = List
+    .filled_by(layout.paragraphs.size, at => wholes_at(layout, at))
+    .flat_map(wholes => wholes)
+    .filter(it => alone(layout, it.from, it.to).size <= layout.paper.sides_per_sheet())
+  var starts = List<Int>()
+  for line, typed in text.lines() {
+    if typed != "---" { continue }
+    var start = layout.rows.count(row => row.line < line)
+    while kept.first_where(it => it.from < start < it.to) is some(whole) { start = whole.to }
+    if 0 < start < layout.rows.size and not starts.has(start) { starts.push(start) }
+  }
+
+  starts
+}
+
+// The sides fill as ever, until one has room for all that's left before `end`.
+fn filled(layout: Layout, from: Int, end: Int) -> List<Span> {
+  sides = alone(layout, from, layout.rows.size)
+  last = sides.find_where(side => end - side.from <= layout.paper.room()) else return []
+  sides[..last] + [Span { from: sides[last].from, to: end }]
+}
+
+fn right_sides(layout: Layout, starts: [Int] = []) -> List<Span> {
+  var sides = List<Span>(), from = 0
+  for end in starts + [layout.rows.size] {
+    if layout.paper.is_two_sided {
+      if sides.size % 2 == 1 { sides.push(Span { from, to: from }) }
+      sides.append(fronts_and_backs(layout, from, end))
+    } else {
+      sides.append(filled(layout, from, end))
+    }
+
+    from = end
+  }
+
+  sides
+}
+
+// The sides for rows that begin on a fresh sheet, and that no break divides.
+fn fronts_and_backs(layout: Layout, from: Int, end: Int) -> List<Span> {
+  room = layout.paper.room()
+  var done = List<Span>(), ahead = filled(layout, from, end), placed = from
   for at in 0..layout.paragraphs.size {
     // The parts of a whole that fits on a sheet go where it goes.
-    if first_row(layout, at) < placed { continue }
+    if not (placed <= first_row(layout, at) < end) { continue }
     whole =
       wholes_at(layout, at).first_where(it => alone(layout, it.from, it.to).size <= 2) else continue
     placed = whole.to
@@ -100,7 +152,7 @@ fn right_sides(layout: Layout) -> List<Span> {
     done.extend(ahead[..above])
     done.push(Span { from: ahead[above].from, to: first })
     if done.size % 2 == 1 { done.push(Span { from: first, to: first }) }
-    ahead = alone(layout, first, end)
+    ahead = filled(layout, first, end)
   }
 
   done + ahead
@@ -120,7 +172,7 @@ fn expect_nothing_split(layout: Layout) {
       (first, last) = (side_of_row[whole.from], side_of_row[whole.to - 1])
       sides_needed = alone(layout, whole.from, whole.to).size
       expect sides_needed > 1 or first == last
-      expect sides_needed > 2 or first / 2 == last / 2
+      if layout.paper.is_two_sided { expect sides_needed > 2 or first / 2 == last / 2 }
     }
   }
 }
@@ -179,4 +231,66 @@ test "those handouts leave backs empty for headings, exercises, parts and marked
   }
 
   expect moved.any(row => row.is_tied)
+}
+
+test "with breaks anywhere, the sides are the model's, and still split nothing" (
+  seed: u16,
+  height: Height,
+  is_numbered: Bool,
+  is_two_sided: Bool,
+) {
+  set_time_limit(120s)
+  paper = Paper { width: 20, height, is_numbered, is_two_sided }
+  text = with_breaks(made_up(seed, paper.room()), seed)
+  laid_out = Layout(text, paper)
+  starts = right_starts(text, laid_out)
+  expect laid_out.asked_starts == starts
+  expect laid_out.sides == right_sides(laid_out, starts: starts)
+  expect_nothing_split(laid_out)
+
+  // Any other empty back has an exercise to name.
+  for back in laid_out.sides.filter(side => side.is_empty() and not starts.has(side.to)) {
+    expect laid_out.kept_after(back).kind is :exercise(_)
+  }
+}
+
+test "handouts that are joined by a break give the braille that they gave apart" (
+  seeds: (u16, u16),
+  height: Height,
+  is_two_sided: Bool,
+) {
+  set_time_limit(120s)
+  paper = Paper { width: 20, height, is_two_sided }
+  first = made_up(seeds.0, height) + "# The end of all this story\n".repeat(seeds.0 % 4)
+  second = ["# Answers\n", "Hello\n"][seeds.1 % 2] + made_up(seeds.1, height)
+  (before, after) =
+    (handout_text(Layout(first, paper), :ascii), handout_text(Layout(second, paper), :ascii))
+  ends_on_front = is_two_sided and before.bytes.count(byte => byte == '\u{c}') % 2 == 0
+  between = if ends_on_front { "\u{c}\r\n\u{c}" } else { "\u{c}" }
+  expect handout_text(Layout("{first}---\n{second}", paper), :ascii) == before + between + after
+}
+
+test "a break where a sheet begins anyway changes nothing" (
+  seed: u16,
+  height: Height,
+  is_two_sided: Bool,
+) {
+  set_time_limit(120s)
+  paper = Paper { width: 20, height, is_two_sided }
+  text = made_up(seed, height)
+  laid_out = Layout(text, paper)
+  for index in 0..laid_out.sides.size by paper.sides_per_sheet() {
+    row = laid_out.rows[laid_out.sides[index].from]
+    if row.is_run_over { continue }
+
+    // On both sides, a heading may have moved towards an exercise that then left it behind. With a
+    // break it stays where it is, which the test above checks.
+    if is_two_sided and laid_out.rows.last_where(it => it.line < row.line)?.kind == :heading {
+      continue
+    }
+
+    var lines = text.lines().map(line => "{line}")
+    lines.insert(row.line, "---")
+    expect Layout(lines.join("\n"), paper).sides == laid_out.sides
+  }
 }

@@ -54,7 +54,9 @@ pub spec fn are_paragraphs_of(paragraphs: [Paragraph], lines: [List<Char>]) -> B
 
 // Whether any typed line after these paragraphs, and before the line `end`, is a break.
 spec fn has_break_after(above: [Paragraph], lines: [List<Char>], end: Int) -> Bool {
-  any line, chars in lines { (above.last()?.line else -1) < line < end and is_sheet_break(chars) }
+  any line, chars in lines {
+    (above.last()?.line else -1) < line < end and is_sheet_break(chars)
+  }
 }
 
 // Whether `outer` is the nearest paragraph above `at` that has fewer marks, and isn't a heading.
