@@ -75,6 +75,9 @@ pub fn paginate_both_sides(rows: [Level], room: Int, starts: [Int]) -> List<Span
   while from < rows.size {
     // Each sheet so far has both its sides, so the next side is a front.
     invariant from == rows.size or sides.size % 2 == 0
+    invariant every at in starts {
+      at >= from or (any index, side in sides { side.from == at and index % 2 == 0 })
+    }
 
     back = back_of(rows, from, room, next_start(starts, from) else rows.size)
     sides.push(Span { from, to: back.from })

@@ -159,6 +159,26 @@ pub fn Layout.new(text: Str, paper: Paper) -> Layout {
 }
 
 pub fn sides_of(rows: [Level], paper: Paper) -> List<Span> {
+  spec asked = find_asked_starts(rows, paper)
+  claim covers(result, rows.size)
+  claim every side in result {
+    0 <= side.from <= side.to <= min(side.from + paper.room(), rows.size)
+      and splits_nothing(rows, paper.room(), side.to)
+      and (asked.has(side.to) or wastes_nothing(rows, paper.room(), side.from, side.to))
+  }
+
+  claim if paper.is_two_sided {
+    keep_sheets_whole(result, rows, paper.room(), asked)
+  } else {
+    every side in result { not side.is_empty() }
+  }
+
+  claim every at in asked {
+    any index, side in result {
+      side.from == at and (index % 2 == 0 or not paper.is_two_sided)
+    }
+  }
+
   (room, starts) = (paper.room(), find_asked_starts(rows, paper))
   if paper.is_two_sided {
     paginate_both_sides(rows, room, starts)

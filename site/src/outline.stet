@@ -44,7 +44,6 @@ pub spec fn are_paragraphs_of(paragraphs: [Paragraph], lines: [List<Char>]) -> B
       and paragraph.start == words_start(paragraph.chars)
       and paragraph.start < paragraph.chars.size
       and paragraph.marks == marks_of(paragraph.chars)
-      and paragraph.follows_break == has_break_after(paragraphs[..at], lines, paragraph.line)
       and (every earlier in 0..at { paragraphs[earlier].line < paragraph.line })
   })
     and (every line, chars in lines {
@@ -52,10 +51,17 @@ pub spec fn are_paragraphs_of(paragraphs: [Paragraph], lines: [List<Char>]) -> B
     })
 }
 
-// Whether any typed line after these paragraphs, and before the line `end`, is a break.
-spec fn has_break_after(above: [Paragraph], lines: [List<Char>], end: Int) -> Bool {
-  any line, chars in lines {
-    (above.last()?.line else -1) < line < end and is_sheet_break(chars)
+// Whether a break is typed between these two lines.
+pub spec fn has_break_between(lines: [List<Char>], above: Int, below: Int) -> Bool {
+  any line, chars in lines { above < line < below and is_sheet_break(chars) }
+}
+
+pub spec fn follow_breaks(paragraphs: [Paragraph], lines: [List<Char>]) -> Bool {
+  opaque
+
+  every at, paragraph in paragraphs {
+    above = if at > 0 { paragraphs[at - 1].line } else { -1 }
+    paragraph.follows_break == has_break_between(lines, above, paragraph.line)
   }
 }
 
@@ -94,6 +100,7 @@ pub fn read_outline(text: Str) -> List<Paragraph> {
   // Each typed line that has any words is one paragraph.
   claim are_paragraphs_of(result, lines_of(text))
   claim follow_marks(result)
+  claim follow_breaks(result, lines_of(text))
 
   var paragraphs = List<Paragraph>(), nesting = Nesting {}
   var follows_gap = false, follows_break = false
@@ -102,6 +109,8 @@ pub fn read_outline(text: Str) -> List<Paragraph> {
     // No line so far has been lost.
     invariant are_paragraphs_of(paragraphs, lines[..line])
     invariant follow_marks(paragraphs)
+    invariant follow_breaks(paragraphs, lines)
+    invariant follows_break == has_break_between(lines, paragraphs.last()?.line else -1, line)
     invariant if paragraphs.last()?.kind == :heading { nesting.open.is_empty() }
 
     start = words_start(chars)

@@ -81,6 +81,10 @@ pub fn paginate(rows: [Level], room: Int, starts: [Int] = []) -> List<Span> {
 
   var sides = List<Span>(), from = 0
   while from < rows.size {
+    invariant every at in starts {
+      at >= from or (any side in sides { side.from == at })
+    }
+
     to = side_end_before(rows, from, room, next_start(starts, from) else rows.size)
     sides.push(Span { from, to })
     from = to
@@ -91,6 +95,10 @@ pub fn paginate(rows: [Level], room: Int, starts: [Int] = []) -> List<Span> {
 
 // The first of `starts` that's after the row `from`.
 pub fn next_start(starts: [Int], from: Int) -> Int? {
+  proved require starts.is_sorted()
+  claim if result is some(next) { next > from and starts.has(next) }
+  claim every at in starts { at <= from or (result is some(next) and next <= at) }
+
   starts.get(starts.partition_point(at => at <= from))
 }
 
