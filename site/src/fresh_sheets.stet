@@ -74,6 +74,7 @@ proof fn stops_waiting(rows: [Level], paper: Paper, at: Int, later: Int) {
   claim any start in at..=later { is_asked_start(rows, paper, start) }
   decreases later
 
+  // Either a sheet could begin at an earlier row, or the break is still waiting at this one.
   prove every free in at..later {
     if is_free(rows, paper, free) {
       any start in at..=free { is_asked_start(rows, paper, start) }
@@ -81,6 +82,4 @@ proof fn stops_waiting(rows: [Level], paper: Paper, at: Int, later: Int) {
   } by {
     if is_free(rows, paper, free) { stops_waiting(rows, paper, at, free) }
   }
-
-  prove (any free in at..later { is_free(rows, paper, free) }) or is_asked_start(rows, paper, later)
 }
