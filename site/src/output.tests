@@ -66,7 +66,7 @@ fn read_back(braille: Str) -> Text {
 
 const pieces: List<Text> = [
   "a", "j", "k", "B", "Z", "1", "0", ".", ",", "-", " ", "\n", "GO ", "A B C", "3b",
-  "1234567890123",
+  "1234567890123", "\n---\n",
 ]
 
 test "a pupil reads back what was typed, and it fits the paper" (picks: List<u8>, height: u8) {
@@ -74,7 +74,8 @@ test "a pupil reads back what was typed, and it fits the paper" (picks: List<u8>
   text = picks.map(pick => pieces[Int(pick) % pieces.size]).join("").replace("..", ". .")
   paper = Paper { width: 20, height: 5 + Int(height) % 4 }
   braille = handout_text(Layout(text, paper), :ascii)
-  expect read_back(braille).words().list() == text.words().list()
+  embossed = text.lines().filter(line => line.trim() != "---").join("\n")
+  expect read_back(braille).words().list() == embossed.words().list()
   for sheet in braille.split_text(form_feed) {
     expect sheet.lines().size <= paper.height
     expect sheet.lines().all(line => line.size <= paper.width)
