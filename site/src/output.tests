@@ -233,3 +233,14 @@ test "only a short row of underscores that touches a letter is several blanks" {
   expect ascii("a ___ b") == "A .- B"
   expect ascii("4__") == "#D.-"
 }
+
+test "Q1 keeps parts whose items are numbered 1. and 2." {
+  (first, second) = each(("A.", "B."), ("(a)", "(b)"))
+  typed = "Name / Class / Q1. Do as directed. / {first} Give the plural. / 1. box / 2. child"
+    + " / {second} Give the opposite. / 1. hot / 2. low / Q2. Write."
+  expect indents(typed, height: 8) == "2 2 | 0 2 4 4 2 4 4 0"
+}
+
+test "questions 1. and 2. straight under Q1 keep their options" {
+  expect indents("Q1. Pick. / 1. Who? / A. crow / B. hen / 2. Why? / Q2. Write.") == "0 2 4 4 2 0"
+}
