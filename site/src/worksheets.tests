@@ -72,11 +72,12 @@ fn can_nest(inner: Numbering, lists: [Numbering]) -> Bool {
   if lists[0].counting == :bullets { return false }
   alike = lists.filter(list => list.counting == inner.counting)
   is_exercise = are_all_exercises(lists + [inner])
+  has_word = lists.any(list => list.counting is :exercises | :lettered_exercises | :questions)
   match inner.counting {
     :exercises | :lettered_exercises => false
     :capital_romans | :questions => is_exercise
     :capitals => is_exercise or last.counting is :questions | :numbers | :letters | :romans
-    :numbers if inner.marks == :full_stop => is_exercise
+    :numbers if inner.marks == :full_stop and not has_word => is_exercise
     :numbers => alike.all(list => list.marks != inner.marks)
     :romans =>
       alike.is_empty() and not lists.any(list => list.counting == :letters and list.is_at(8))
@@ -310,4 +311,20 @@ test "each choice of exercise labels nests in order, above parts of every sort" 
   expect items.last()?.kind == :exercise(0)
   expect_right_levels(items)
   expect_nothing_split(items, Paper { height: each(5, 12, 25) })
+}
+
+// Chance seldom comes back out of such a list to each of the lists around it.
+test "a list of 1. and 2. nests under any part of an exercise whose label has a word" {
+  exercise = each(Counting.exercises, :lettered_exercises, :questions)
+  part = Numbering {
+    counting: each(Counting.capitals, :letters, :romans, :bullets, :numbers),
+    marks: each(Marks.bracket, :brackets),
+  }
+
+  numbers: List<Step> = [:begin_list(:numbers, :full_stop), :go_on(0, 1)]
+  steps: List<Step> = [:begin_list(exercise, :full_stop), :begin_list(part.counting, part.marks)]
+  items = worksheet(steps + numbers + [:go_on(1, 1)] + numbers + [:go_on(2, 1)])
+  expect items.map(item => item.kind?.depth() else -1) == [0, 1, 2, 2, 1, 2, 2, 0]
+  expect_right_levels(items)
+  expect_nothing_split(items, Paper { height: each(5, 8, 12) })
 }
