@@ -294,14 +294,19 @@ fn Nesting.style_here(self, label: Label) -> Style {
   if @find_letter_before(label) is some(depth) { @open[depth].style } else { label.style }
 }
 
-// "(1)" or "1)" begins a list inside an exercise whose own number is written another way. A bullet
-// at the margin has no number.
+// "(1)" or "1)" begins a list inside an exercise whose own number is written another way. So does
+// "1.", but only under a part of an exercise such as "Q1". A bullet at the margin has no number.
 fn Nesting.is_inner_number(self, number: Label) -> Bool {
   if @open.first()?.style is none | some(:bullet) { return false }
   if @inner_brackets.has(number.brackets) { return true }
   number.name == "1"
-    and number.brackets != :neither
+    and (number.brackets != :neither or @is_under_part_of_worded())
     and @find_written(:number, number.brackets) is none
+}
+
+fn Nesting.is_under_part_of_worded(self) -> Bool {
+  @open.any(outer => outer.style is :exercise | :question)
+    and @open.any(outer => Int(outer.style) > Int(Style.number))
 }
 
 fn Nesting.is_under_question(self) -> Bool {

@@ -69,6 +69,20 @@ test "a list that begins at (1) or 1) goes inside the labelled line before it" {
   expect shape("(a)\n(1)\n(2)\n(b)") == "0110"
 }
 
+test "under a part of Q1 or Exercise 1, a list that begins at 1. is read as (1) would be" {
+  exercise = each("Q1", "Exercise 1", "Activity B")
+  for (parts, levels) in [
+    ("(a)\n1.\n2.\n(b)\n3.\n(c)\n1.", "01221212"),
+    ("(i)\nRead these.\n1.\nA.\nB.\n2.\n(ii)", "01223321"),
+    ("(a) 1. x\n2.\n(b)", "0121"),
+    ("(a)\n2.\n(a)", "0112"),
+  ] {
+    expect shape("{exercise}\n{parts}") == levels
+  }
+
+  expect shape("Q1\n(a)\n1.\nQ2\n1.\n(a)\n2.") == "0120121"
+}
+
 test "inner numbers may begin again, or count on in the next part" {
   expect shape("1.\n(1)\n(2)\n(a)\n(1)\n(a)") == "011212"
   expect shape("1.\n(a)\n(1)\n(2)\n(b)\n(3)\n(4)\n2.") == "01221220"
@@ -120,6 +134,9 @@ test "the guesses that README.md warns of" {
   expect shape("a. Who?\n(a) x\n(b) x") == "000"
   expect shape("1. Who? (A) x (B) x\n(C) x") == "00"
   expect shape("{each("I.Fill in", "Who?")}\n(a) x") == "P0"
+  expect shape("1. Do.\nA. x\n1. box\n2. child\nB. x") == "01000"
+  expect shape("Q1\n1. Do.\n(a) x\n1. box\n2. child") == "01211"
+  expect shape("{each("A. Do.", "I. Do.")}\n(a) x\n1. box\n2. child") == "0111"
 }
 
 test "of # and >, only the first to come counts" {
@@ -152,6 +169,7 @@ test "the mends that README.md gives" {
   expect shape("1. Fill in.\n\n> crow fox hen\n> The ___ flew.") == "011"
   expect shape("1. Who? (A) x (B) x\n> (C) x (D) x") == "01"
   expect shape("a. Who?\n> (a) x\n> (b) x\nb. Why?") == "0110"
+  expect shape("1. Do.\nA. x\n> 1. box\n> 2. child\nB. x\n> 1. hot\n2. Write.") == "0122120"
   expect shape("(h) Who?\n> (i) x\n> (ii) x") == "011"
   expect shape("B. Pick.\n1. Who?\n> A. x\n> B. x\nC. Match.") == "01220"
 }
