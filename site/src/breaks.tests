@@ -1,6 +1,7 @@
 import ./helpers { dots, exercise_of, hellos }
 import ./layout { Layout }
 import ./output { handout_text }
+import ./trims { find_savings }
 
 const small = Paper { height: 5 }
 const two_sided = Paper { height: 5, is_two_sided: true }
@@ -95,4 +96,30 @@ test "on both sides, a break waits for an exercise that fits on the two of a she
   expect sides(opening + "- x\n".repeat(4) + "2. Say.", on: two_sided) == [1, 5, 1]
   expect sides("1. Say.\n---\n" + "- x\n".repeat(6) + "2. Say.", on: two_sided) == [5, 2, 1]
   expect sides("1. Say.\n---\n" + "- x\n".repeat(10), on: two_sided) == [1, 0, 5, 5]
+}
+
+const answer_key = "---\n1. A crow.\n2. Thirst."
+
+test "answers that begin at 1 after a break get a sheet of their own, at the margin" {
+  text = "Q1. Who?\nQ2. Why?\n{answer_key}"
+  expect sides(text, on: Paper {}) == [2, 2]
+  expect Layout(text, Paper {}).rows.all(row => row.cells[0].role != :space)
+  expect sides(text, on: Paper { is_two_sided: true }) == [2, 0, 2]
+  expect sides("Q1. Who?\n(a) crow\n(b) hen\n{answer_key}", on: Paper {}) == [3, 2]
+  expect sides("A. Read the story.\nA crow was thirsty.\n---\n1. Who was thirsty?", on: Paper {})
+    == [2, 1]
+}
+
+test "no trim saves a sheet by putting the answers with the questions" {
+  text = "Exercise 1\n1. Who?\n2. Read the story of the thirsty crow again.\n{answer_key}"
+  expect sides(text) == [4, 2]
+  expect find_savings(Layout(text, small)).is_empty()
+}
+
+test "a break still waits if what follows it isn't number 1, or is marked" {
+  expect sides("Exercise 1\n1. Who?\n---\n2. Why?\nExercise 2", on: Paper {}) == [3, 1]
+  expect sides("1. Say.\n---\n(a) x\n2. Write.", on: Paper {}) == [2, 1]
+  expect sides("Q1. Say.\n---\n{each("(i) x", "11. x", "(a) 1. x", "> 1. x")}\nQ2. Write.")
+    == [2, 1]
+  expect sides("Q1. Say.\n---\n> x\n1. x\nQ2. Write.") == [3, 1]
 }
