@@ -1,7 +1,7 @@
 // Joins the claims about breaks, rows and sides into promises about what was typed.
 import ./breaks { is_asked_start, is_free }
 import ./layout { Layout, Row, have_rows, is_row_of, keep_levels }
-import ./outline { Paragraph, follow_breaks, has_break_between, is_sheet_break, lines_of }
+import ./outline { Paragraph, follow_breaks, has_break_between, is_numbered_one, is_sheet_break, lines_of }
 import ./paging { Level }
 import ./paper { Paper }
 
@@ -29,6 +29,26 @@ pub proof fn breaks_begin_sheets(text: Str, paper: Paper, at: Int, later: Int) {
     row_follows_break(layout.rows, layout.paragraphs, lines_of(text), at)
     if layout.rows[later].kind.depth() == 0 { prove is_free(levels, paper, later) }
     if is_free(levels, paper, later) { stops_waiting(levels, paper, at, later) }
+  }
+}
+
+// Answers that begin at an unmarked number 1, just after a break, never share a sheet with what's
+// above them.
+pub proof fn number_one_begins_sheet(text: Str, paper: Paper, at: Int, first: Int) {
+  claim if Layout(text, paper) returns layout
+      and is_below_break(layout.rows, lines_of(text), at)
+      and layout.paragraphs.get(first) is some(paragraph)
+      and paragraph.line == layout.rows[at].line
+      and paragraph.marks == 0
+      and is_numbered_one(paragraph.chars, paragraph.start) {
+    any index, side in layout.sides {
+      side.from == at and (index % 2 == 0 or not paper.is_two_sided)
+    }
+  }
+
+  breaks_begin_sheets(text, paper, at, at)
+  if Layout(text, paper) returns layout and is_below_break(layout.rows, lines_of(text), at) {
+    row_follows_break(layout.rows, layout.paragraphs, lines_of(text), at)
   }
 }
 

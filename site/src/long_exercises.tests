@@ -254,6 +254,11 @@ test "with breaks anywhere, the sides are the model's, and still split nothing" 
   }
 }
 
+// What a handout can begin with, and be sure of a fresh sheet after a break.
+const fresh_starts: List<Text> = [
+  "# Answers", "Hello", "1. x", "1) x", "(1) x", "01. x", "1. (a) x", "Q1", "Ques-1", "Exercise 1",
+]
+
 test "handouts that are joined by a break give the braille that they gave apart" (
   seeds: (u16, u16),
   height: Height,
@@ -262,7 +267,7 @@ test "handouts that are joined by a break give the braille that they gave apart"
   set_time_limit(120s)
   paper = Paper { width: 20, height, is_two_sided }
   first = made_up(seeds.0, height) + "# The end of all this story\n".repeat(seeds.0 % 4)
-  second = ["# Answers\n", "Hello\n"][seeds.1 % 2] + made_up(seeds.1, height)
+  second = "{fresh_starts[seeds.1 % fresh_starts.size]}\n" + made_up(seeds.1, height)
   (before, after) =
     (handout_text(Layout(first, paper), :ascii), handout_text(Layout(second, paper), :ascii))
   ends_on_front = is_two_sided and before.bytes.count(byte => byte == '\u{c}') % 2 == 0

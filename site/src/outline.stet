@@ -91,6 +91,24 @@ pub spec fn follow_marks(paragraphs: [Paragraph]) -> Bool {
   }
 }
 
+// Whether the line's first label has the number 1, as "1.", "(1)" and "Q1" have.
+pub fn is_numbered_one(chars: [Char], start: Int) -> Bool {
+  labels_at(chars, start).first()?.name.to_int() == 1
+}
+
+// An unmarked number 1 just after a break is inside nothing.
+pub spec fn restart_after_breaks(paragraphs: [Paragraph]) -> Bool {
+  opaque
+
+  every paragraph in paragraphs {
+    if paragraph.follows_break
+        and paragraph.marks == 0
+        and is_numbered_one(paragraph.chars, paragraph.start) {
+      paragraph.kind.depth() == 0
+    }
+  }
+}
+
 pub fn read_outline(text: Str) -> List<Paragraph> {
   // A heading always closes an exercise, so a teacher can overrule a wrong guess with one.
   claim every at in 1..result.size {
@@ -101,6 +119,7 @@ pub fn read_outline(text: Str) -> List<Paragraph> {
   claim are_paragraphs_of(result, lines_of(text))
   claim follow_marks(result)
   claim follow_breaks(result, lines_of(text))
+  claim restart_after_breaks(result)
 
   var paragraphs = List<Paragraph>(), nesting = Nesting {}
   var follows_gap = false, follows_break = false
@@ -110,6 +129,7 @@ pub fn read_outline(text: Str) -> List<Paragraph> {
     invariant are_paragraphs_of(paragraphs, lines[..line])
     invariant follow_marks(paragraphs)
     invariant follow_breaks(paragraphs, lines)
+    invariant restart_after_breaks(paragraphs)
     invariant follows_break == has_break_between(lines, paragraphs.last()?.line else -1, line)
     invariant if paragraphs.last()?.kind == :heading { nesting.open.is_empty() }
 
