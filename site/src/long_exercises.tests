@@ -294,7 +294,9 @@ test "a break where a sheet begins anyway changes nothing" (
       continue
     }
 
+    // A break would turn a question 1 into a new exercise, which the test above checks too.
     var lines = text.lines().map(line => "{line}")
+    if row.kind.depth() > 0 and lines[row.line].starts_with("1.") { continue }
     lines.insert(row.line, "---")
     expect Layout(lines.join("\n"), paper).sides == laid_out.sides
   }

@@ -144,7 +144,7 @@ pub fn read_outline(text: Str) -> List<Paragraph> {
       paragraphs.push(Paragraph { line, chars, start, marks, kind, follows_break })
       follows_break = false
     } else {
-      kind = nesting.place(chars, start, follows_gap, lines[line + 1..])
+      kind = nesting.place(chars, start, follows_gap, follows_break, lines[line + 1..])
       paragraphs.push(Paragraph { line, chars, start, marks, kind, follows_break })
       follows_gap = false
       follows_break = false
@@ -221,15 +221,20 @@ fn Nesting.place(
   chars: [Char],
   start: Int,
   follows_gap: Bool,
+  follows_break: Bool,
   below: [List<Char>],
 ) -> Kind {
   claim if result == :heading { @open.is_empty() }
   claim if old @open.is_empty() { result.depth() == 0 }
+  claim if follows_break and is_numbered_one(chars, start) { result.depth() == 0 }
 
   if is_heading(chars, start) {
     @open.clear()
     return :heading
   }
+
+  // Such a line may begin the answers, which mustn't be read as parts of the last question.
+  if follows_break and is_numbered_one(chars, start) { @open.clear() }
 
   labels = labels_at(chars, start)
   if labels.first() is some(label) and (label.style != :initial or @is_option(label, below)) {

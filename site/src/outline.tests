@@ -186,7 +186,14 @@ test "three hyphens alone have no words, but any other line with hyphens has" {
   expect shape("# ---\n- - -") == "H0"
 }
 
-test "a break leaves the levels that an empty line would" {
+test "number 1 just after a break begins an exercise, as it would under a heading" {
+  above = each("Exercise 1\n1.\n(a)", "Q1\n(a)\n1.", "A. Read.\n1.\n(1)")
+  below = each("1.\n(a)\n2.", "(1)\n(a)\n(2)", "1) (a)\n(b)\n2)", "Q1\n(1)\nQ2", "01.\n> x\n02.")
+  expect shape("{above}\n---\n\n{below}") == "012010"
+  expect shape("{above}\n# Answers\n{below}") == "012H010"
+}
+
+test "otherwise a break leaves the levels that an empty line would" {
   expect shape("1. Say.\n---\nHello") == "0P"
   expect shape("1. Say.\n(a) x\n---\n(b) x\n---\n> x") == "0112"
   expect shape("1. Who?\nA. M. K. Gandhi\n---\nB. Nehru\nC. Bose") == "0111"
