@@ -57,6 +57,12 @@ test "a replacement is made everywhere, and can be undone" {
   expect tab.value("Handout text") == "₹5 and ₹6"
 }
 
+test "Rs keeps each price as it was" {
+  tab = tab_with("₹.50 or ₹50 or ₹0.50")
+  tab.click("Use “Rs”")
+  expect tab.value("Handout text") == "Rs.50 or Rs 50 or Rs 0.50"
+}
+
 test "Undo is withdrawn once it would lose newer typing" {
   tab = tab_with("₹5")
   tab.click("Use “Rs”")

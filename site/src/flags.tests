@@ -1,3 +1,6 @@
+import ./braille { translate }
+import ./helpers { dots }
+
 fn mended(text: Str) -> Text { find_flags(text)[0].mend(text) }
 
 test "each unsupported run is listed once, with all its places" {
@@ -16,6 +19,16 @@ test "a replacement keeps the meaning" {
   expect mended(each("café", "cafe\u{301}", "ca\u{200b}fe")) == "cafe"
   expect mended("1½") == "1 1/2"
   expect mended("one\u{b}two") == "one two"
+}
+
+test "a stop after a rupee sign doesn't become a decimal point" {
+  expect mended("A pen costs ₹.50") == "A pen costs Rs.50"
+  expect dots(translate(mended("₹.50 or ₹50 or ₹0.50").chars.list())).starts_with("⠠⠗⠎⠲⠼⠑⠚ ")
+}
+
+test "a fraction doesn't join the number after it" {
+  expect mended("½5") == "1/2 5"
+  expect mended("Add 1½ and ½5") == "Add 1 1/2 and 1/2 5"
 }
 
 test "nothing is offered that would change the meaning" {
