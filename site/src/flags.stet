@@ -2,11 +2,16 @@
 import unicode
 import ./cells { text_of }
 import ./outline { Extract, lines_of }
-import ./signs { is_letter, is_supported }
+import ./signs { is_letter, is_space, is_supported }
 
 // Unsupported characters that stand together, such as a word in Hindi, and each place where they
 // do.
-pub data Flag { key text: Text, places: List<Extract> }
+pub data Flag {
+  key text: Text,
+  places: List<Extract>,
+  // Whether any of those places comes straight after a digit.
+  follows_digit: Bool = false,
+}
 
 fn unsupported_runs(chars: [Char], line: Int) -> List<Extract> {
   claim every run in result { run.line == line and 0 <= run.from < run.to <= chars.size }
@@ -73,7 +78,12 @@ pub fn find_flags(text: Str) -> List<Flag> {
     }
   }
 
-  flags = found.map((run, places) => Flag { text: run, places })
+  flags = found.map((run, places) => Flag {
+    text: run,
+    places,
+    follows_digit: places.any(place => is_after_digit(lines, place)),
+  })
+
   prove every line: Int {
     every column: Int {
       if is_found(found, line, column) { is_flagged(flags, line, column) }
@@ -85,6 +95,10 @@ pub fn find_flags(text: Str) -> List<Flag> {
   }
 
   flags
+}
+
+fn is_after_digit(lines: [List<Char>], place: Extract) -> Bool {
+  place.from > 0 and lines[place.line][place.from - 1].is_digit()
 }
 
 type Found = Map<Text, List<Extract>>
@@ -125,6 +139,9 @@ pub fn Flag.name(self) -> Text {
 
 // Supported text that says the same, if there is any. It's empty if they can simply be removed.
 pub fn Flag.replacement(self) -> Text? {
+  // An accent on a digit can be part of the number, as the dot of a recurring decimal is.
+  if @follows_digit and @text.chars.any(is_accent) { return none }
+
   var plain = ""
   for char in @text.chars { plain.add(try plain_form(char)) }
   plain
@@ -132,15 +149,54 @@ pub fn Flag.replacement(self) -> Text? {
 
 // `text` is what this flag was found in. Its characters may be in a longer run too, which stays.
 pub fn Flag.mend(self, text: Str) -> Text {
-  plain = (@replacement() else return text).chars.list()
+  if @replacement() is none { return text }
   var lines = lines_of(text)
   for place in reverse @places {
-    chars = lines[place.line]
-    lines[place.line] = chars[..place.from] + plain + chars[place.to..]
+    for column in reverse place.from..place.to { mend_at(edit lines[place.line], column) }
   }
 
   lines.map(chars => text_of(chars)).join("\n")
 }
+
+// Replaces one character, with whatever spaces leave the numbers around it as they were.
+fn mend_at(edit line: List<Char>, column: Int) {
+  char = line.remove(column)
+  var plain = plain_form(char) else panic("each character of a replacement has a plain form")
+  before = line[..column].filter(other => not vanishes(other)).last_items(2)
+  is_fraction = char is '½' | '¼' | '¾'
+
+  // "Rs .50" would be half a rupee.
+  if char is '₹' | '₨' and begins_with_point(line[column..]) { plain = plain.trim() }
+  if is_fraction and can_touch_fraction(before) { plain = plain.trim() }
+
+  // "1/25" would be one number, and so would "4.5".
+  could_join = is_fraction or (char == '।' and not is_letter(before.last() else ' '))
+  if could_join and digit_after_stops(line[column..]) is some(at) { line.insert(column + at, ' ') }
+
+  line = line[..column] + plain.chars.list() + line[column..]
+}
+
+// Whether these would begin with a decimal point, if a space came before them.
+fn begins_with_point(chars: [Char]) -> Bool {
+  chars.filter(char => not vanishes(char) and not is_quote(char)) is ['.', '0'..='9', ..]
+}
+
+fn is_quote(char: Char) -> Bool { char is '"' | '\'' | '“' | '‘' | '`' | '´' }
+
+// A fraction that begins a word needs no space, and one would part it from its minus sign.
+fn can_touch_fraction(before: [Char]) -> Bool {
+  last = before.last() else return true
+  is_space(last) or (last is '-' | '−' | '–' and before is not ['0'..='9', _])
+}
+
+// A number in braille carries on through stops and commas.
+fn digit_after_stops(chars: [Char]) -> Int? {
+  at = try chars.find_where(char => not vanishes(char) and char is not '.' | ',' | '…')
+  if chars[at].is_digit() { at } else { none }
+}
+
+// Such a character's replacement is nothing, so it can't be relied on to keep two others apart.
+fn vanishes(char: Char) -> Bool { unicode.is_default_ignorable(char) or is_accent(char) }
 
 fn is_hidden(char: Char) -> Bool { unicode.is_default_ignorable(char) or is_break(char) }
 
@@ -153,7 +209,7 @@ fn is_accent(char: Char) -> Bool { char is '\u{300}'..='\u{333}' }
 
 fn plain_form(char: Char) -> Text? {
   if is_break(char) { return " " }
-  if is_hidden(char) or is_accent(char) { return "" }
+  if vanishes(char) { return "" }
   if written_out(char) is some(words) { return words }
   base = unicode.nfd("{char}").chars.list()[0]
   if is_letter(base) { "{base}" } else { none }

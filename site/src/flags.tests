@@ -31,8 +31,21 @@ test "a fraction doesn't join the number after it" {
   expect mended("Add 1½ and ½5") == "Add 1 1/2 and 1/2 5"
 }
 
+test "the spaces around a replacement depend on the numbers beside it" {
+  for (typed, right) in [
+    ("₹ .5 or ₹.....", "Rs  .5 or Rs ....."),
+    ("½,1 or ½.5 or ½.", "1/2, 1 or 1/2. 5 or 1/2."),
+    ("-½ and −½ and 1-½ and a½", "-1/2 and −1/2 and 1- 1/2 and a 1/2"),
+    ("I have 4।5 fell ।6 came।7 left।", "I have 4. 5 fell . 6 came.7 left."),
+    ("1\u{200b}2", "12"),
+  ] {
+    expect mended(typed) == right
+  }
+}
+
 test "nothing is offered that would change the meaning" {
-  expect find_flags(each("≠", "x²", "जल", "🙂", "é🙂"))[0].replacement() is none
+  expect find_flags(each("≠", "x²", "जल", "🙂", "é🙂", "0.3\u{307}", "0.3\u{305}"))[0].replacement()
+    is none
 }
 
 test "an invisible character is named by its code" {
@@ -81,10 +94,16 @@ test "a replacement changes its flag's places, and nothing else" (picks: List<(L
   text = runs.map(((odd, plain)) => odd + plain).join("")
   for flag in find_flags(text) {
     replacement = flag.replacement() else flag.text
-    expect flag.mend(text)
-      == runs
-        .map(((odd, plain)) => (if odd == flag.text { replacement } else { odd }) + plain)
-        .join("")
+    pasted = runs
+      .map(((odd, plain)) => (if odd == flag.text { replacement } else { odd }) + plain)
+      .join("")
+
+    // The spaces around these two depend on the numbers beside them.
+    if flag.text.chars.any(char => char is '½' | '।') {
+      expect flag.mend(text).replace(" ", "") == pasted.replace(" ", "")
+    } else {
+      expect flag.mend(text) == pasted
+    }
   }
 }
 
