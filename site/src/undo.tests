@@ -1,6 +1,8 @@
 // The browser's own undo, after the page has changed the text.
-import test_tabs { BrowserTab }
+import random
+import test_tabs { BrowserTab, css, becomes_true, open_tab, role }
 import ./page_helpers { tab_with }
+import ./sample { sample }
 
 with test_tabs
 
@@ -52,4 +54,73 @@ test "typing after a replacement can be undone" {
   expect tab.value(field) == "Pay Rs 50"
   tab.press("ctrl+z")
   expect tab.value(field) == "Pay Rs 5"
+}
+
+type Step =
+  | type_key
+  | paste
+  | paste_over_all
+  | replace
+  | replace_and_undo
+  | replace_and_undo_from_braille
+  | type_in_other_tab
+  | duplicate
+
+fn take_step(tab: BrowserTab, step: Step, edit had: Set<Text>) {
+  if step is :replace | :replace_and_undo | :replace_and_undo_from_braille {
+    if not tab.value(field).contains("₹") { take_step(tab, :paste, edit had) }
+    tab.click("Use “Rs”")
+    had.add(tab.value(field))
+  }
+
+  match step {
+    :type_key => tab.press_in(field, "x")
+    :paste => tab.paste(field, "₹{had.size}\n🙂 ")
+    :paste_over_all => {
+      tab.press_in(field, "ctrl+a")
+      tab.paste(field, "Pay ₹{had.size}")
+    }
+    :replace => {}
+    :replace_and_undo => tab.click("Undo")
+    :replace_and_undo_from_braille => {
+      tab.click(role(:tab, "Braille"))
+      tab.click("Undo")
+      tab.click(role(:tab, "Text"))
+    }
+    :type_in_other_tab => {
+      if tab.value(field).is_empty() { take_step(tab, :paste, edit had) }
+      other = open_tab("/")
+      other.type(field, "Changed {had.size}")
+      other.close()
+      expect becomes_true(5s, () => tab.value(field) == "Changed {had.size}")
+    }
+    :duplicate => {
+      if tab.value(field).is_empty() { return }
+      tab.click("My handouts")
+      tab.click("Duplicate this one")
+      had.clear()
+    }
+  }
+
+  had.add(tab.value(field))
+}
+
+// The window is narrow, so that the text can be out of sight when the page changes it.
+test "whatever changes the text, undo and redo give only texts that the handout has had" {
+  set_time_limit(120s)
+  var dice = random.new(each(0..4)), steps = Step.all[..] + Step.all, had = Set<Text>()
+  dice.shuffle(edit steps)
+  tab = tab_with("My story.")
+  tab.resize(800, 900)
+  for text in [sample, "", "My story."] { had.add(text) }
+  for step in steps {
+    take_step(tab, step, edit had)
+    (undone, redone) = (dice.below(4), dice.below(4))
+    for keys in List.filled(undone, "ctrl+z") + List.filled(redone, "ctrl+shift+z") {
+      tab.press_in(field, keys)
+      text = tab.value(field)
+      expect (step, text, had.has(text)) == (step, text, true)
+      expect tab.texts(css(".typed")).join(" ").words().list() == text.words().list()
+    }
+  }
 }
