@@ -4,6 +4,7 @@ import widgets/toasts
 import ./cells { text_of }
 import ./cursor
 import ./desk
+import ./text_field { rewrite }
 import ./flags { Flag }
 import ./outline { Extract }
 import ./settings
@@ -28,8 +29,8 @@ view Flags() {
 
     before = copy desk.text
     @mended = flag.mend(before)
-    desk.write(@mended)
-    if await toasts.show_with_button("Replaced {flag.name()}", "Undo") { desk.write(before) }
+    rewrite(@mended)
+    if await toasts.show_with_button("Replaced {flag.name()}", "Undo") { rewrite(before) }
   }
 
   // Once the text has changed again, going back would lose that work.

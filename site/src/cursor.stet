@@ -18,7 +18,7 @@ pub live current_row = if @caret is some(place) { row_at(desk.laid_out.rows, pla
 
 pub fn show(chosen: Half) { @half = chosen }
 
-fn field() -> HTMLTextAreaElement? {
+pub fn field() -> HTMLTextAreaElement? {
   (try document.get_element_by_id("handout-text")).as<HTMLTextAreaElement>()
 }
 

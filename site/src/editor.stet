@@ -1,7 +1,7 @@
 // An ordinary textarea, so that typing and undo are the browser's own. A clear copy of its text
 // lies behind it and wraps in the same way, and carries the marks.
-import ./cursor
 import ./desk
+import ./text_field { TextField }
 import ./marking { MarkedLine, mark_up }
 
 pub view Editor() {
@@ -21,21 +21,7 @@ pub view Editor() {
         <div class="marks" aria-hidden="true">
           for index, line in @lines key index { <TypedLine index={index} line={line}/> }
         </div>
-        <textarea
-          id="handout-text"
-          key={desk.open_id}
-          aria-label="Handout text"
-          aria-describedby="syntax"
-          placeholder="# A title\n\nA few lines to read.\n\n1. A question about them"
-          value={desk.text}
-          on.input={
-            desk.write(value)
-            cursor.read_caret()
-          }
-          on.keyup={cursor.read_caret()}
-          on.pointerup={cursor.read_caret()}
-          on.blur={cursor.forget_caret()}
-        ></textarea>
+        <TextField/>
       </div>
     </div>
   </div>

@@ -1,7 +1,7 @@
 // The browser's own undo, after the page has changed the text.
 import random
-import test_tabs { BrowserTab, css, becomes_true, open_tab, role }
-import ./page_helpers { tab_with }
+import test_tabs { BrowserTab, css, becomes_true, open_tab, role, wait }
+import ./page_helpers { filler, tab_with }
 import ./sample { sample }
 
 with test_tabs
@@ -54,6 +54,59 @@ test "typing after a replacement can be undone" {
   expect tab.value(field) == "Pay Rs 50"
   tab.press("ctrl+z")
   expect tab.value(field) == "Pay Rs 5"
+}
+
+test "Ctrl+Z takes back the page's Undo, and a change to several lines in one step" {
+  set_time_limit(120s)
+  tab = tab_with("🙂\n₹5\nor\n₹6\nEnd")
+  tab.click("Use “Rs”")
+  tab.click("Undo")
+  tab.press_in(field, "ctrl+z")
+  expect tab.value(field) == "🙂\nRs 5\nor\nRs 6\nEnd"
+  tab.press("ctrl+z")
+  tab.reload()
+  expect tab.value(field) == "🙂\n₹5\nor\n₹6\nEnd"
+}
+
+test "a replacement leaves the text where it's scrolled to, and doesn't take the focus" {
+  set_time_limit(120s)
+  tab = tab_with(filler(80) + "₹5")
+  tab.reload()
+  top = tab.bounding_box(css("#typed-0")).y
+  tab.click("Use “Rs”")
+  expect tab.value(field) == filler(80) + "Rs 5" and not tab.is_focused(field)
+  expect tab.bounding_box(css("#typed-0")).y == top
+}
+
+test "a replacement that spans over 200 lines ends the undo, but later typing has its own" {
+  set_time_limit(120s)
+  between = each(198, 199)
+  (typed, mended) = ("₹5\n{filler(between)}₹6", "Rs 5\n{filler(between)}Rs 6")
+  tab = tab_with(typed)
+  tab.click("Use “Rs”")
+  tab.press_in(field, "x")
+  tab.press("ctrl+z")
+  expect tab.value(field) == mended
+  tab.press("ctrl+z")
+  expect tab.value(field) == if between == 198 { typed } else { mended }
+}
+
+test "another tab ends the undo only if it changes this handout, and leaves the focus" {
+  set_time_limit(120s)
+  tab = tab_with("Rivers")
+  tab.press_in(field, "x")
+  other = open_tab("/")
+  is_same_handout = each(true, false)
+  if not is_same_handout {
+    other.click("My handouts")
+    other.click("New handout")
+  }
+
+  other.type(field, "Hills")
+  wait(1s)
+  expect tab.is_focused(field)
+  tab.press("ctrl+z")
+  expect tab.value(field) == if is_same_handout { "Hills" } else { "Rivers" }
 }
 
 type Step =
@@ -120,7 +173,8 @@ test "whatever changes the text, undo and redo give only texts that the handout 
       tab.press_in(field, keys)
       text = tab.value(field)
       expect (step, text, had.has(text)) == (step, text, true)
-      expect tab.texts(css(".typed")).join(" ").words().list() == text.words().list()
+      drawn = tab.texts(css(".typed > :is(.unmarked, .flagged, .trim)"))
+      expect drawn.join("").words().list().join("") == text.words().list().join("")
     }
   }
 }

@@ -1,0 +1,76 @@
+// The textarea. Its undo is the browser's own, whose steps fit only the text that they were made
+// in. So the page either types a change in, or starts a new textarea, which has no steps.
+import browser
+import ./cursor
+import ./desk
+import ./places { changed_lines }
+
+// Chromium lays the text out again for each line that's typed in, so thousands take many seconds.
+const most_lines_retyped = 200
+
+// The text that the textarea's undo steps lead up to.
+var typed = desk.text
+var renewals = 0
+
+// This covers any change that wasn't typed in, such as one from another tab.
+task renew {
+  restart on desk.text
+
+  if desk.text == @typed { return }
+  @typed = desk.text
+  @renewals += 1
+  if has_focus() {
+    await next_draw()
+    cursor.field()?.focus(prevent_scroll: true)
+  }
+}
+
+pub view TextField() {
+  <textarea
+    id="handout-text"
+    key={(desk.open_id, @renewals)}
+    aria-label="Handout text"
+    aria-describedby="syntax"
+    placeholder="# A title\n\nA few lines to read.\n\n1. A question about them"
+    value={desk.text}
+    on.input={
+      // One change of several lines can send an event for each.
+      if value != @typed {
+        @typed = value
+        desk.write(value)
+      }
+      cursor.read_caret()
+    }
+    on.keyup={cursor.read_caret()}
+    on.pointerup={cursor.read_caret()}
+    on.blur={cursor.forget_caret()}
+  ></textarea>
+}
+
+fn has_focus() -> Bool { document.active_element?.id == "handout-text" }
+
+// Changes the open handout, in one step that Ctrl+Z can take back if the browser allows.
+pub fn rewrite(text: Str) {
+  retype(text)
+  desk.write(text)
+}
+
+// Typing needs the focus, and scrolls to the caret, so both are put back afterward.
+fn retype(text: Str) {
+  editor = cursor.field() else return
+  change = changed_lines(editor.value, text)
+  if change.lines.size > most_lines_retyped { return }
+
+  scroller = editor.closest(".scroller") else panic("the textarea is in the editor")
+  (focused, top) = (document.active_element?.as<HTMLElement>(), scroller.scroll_top)
+  editor.focus(prevent_scroll: true)
+
+  // It can't take the focus while it's out of sight.
+  if not has_focus() { return }
+  editor.set_selection_range(change.from, change.to)
+  _ = document.exec_command(:insert_text, change.lines.join("\n"))
+  @typed = editor.value
+  editor.blur()
+  focused?.focus(prevent_scroll: true)
+  scroller.scroll_top = top
+}
