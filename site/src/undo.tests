@@ -109,6 +109,15 @@ test "another tab ends the undo only if it changes this handout, and leaves the 
   expect tab.value(field) == if is_same_handout { "Hills" } else { "Rivers" }
 }
 
+test "the page's Undo isn't offered in another handout, even one with the same text" {
+  set_time_limit(120s)
+  tab = tab_after_replacement()
+  expect tab.is_visible("Undo")
+  tab.click("My handouts")
+  tab.click("Duplicate this one")
+  expect not tab.is_visible("Undo")
+}
+
 type Step =
   | type_key
   | paste
