@@ -4,10 +4,11 @@ import widgets/toasts
 import ./cells { text_of }
 import ./cursor
 import ./desk
-import ./text_field { rewrite }
 import ./flags { Flag }
 import ./outline { Extract }
 import ./settings
+import ./shelf { Handout }
+import ./text_field { rewrite }
 import ./trims { Saving, Trim }
 
 pub view Advice() {
@@ -22,20 +23,21 @@ pub view Advice() {
 }
 
 view Flags() {
-  var mended = ""
+  var mended = Handout { id: "", text: "" }
 
   action mend(flag: Flag) {
     restart if running
 
     before = copy desk.text
-    @mended = flag.mend(before)
-    rewrite(@mended)
+    @mended = Handout { id: desk.open_id, text: flag.mend(before) }
+    rewrite(@mended.text)
     if await toasts.show_with_button("Replaced {flag.name()}", "Undo") { rewrite(before) }
   }
 
-  // Once the text has changed again, going back would lose that work.
+  // Once the text has changed again, going back would lose that work. In another handout, it would
+  // bring in a text which that one never had.
   task withdraw_undo {
-    run while desk.text != @mended
+    run while desk.text != @mended.text or desk.open_id != @mended.id
 
     mend.stop()
   }

@@ -1,8 +1,8 @@
 // An ordinary textarea, so that typing and undo are the browser's own. A clear copy of its text
 // lies behind it and wraps in the same way, and carries the marks.
 import ./desk
-import ./text_field { TextField }
 import ./marking { MarkedLine, mark_up }
+import ./text_field { TextField }
 
 pub view Editor() {
   live lines = mark_up(desk.text, desk.laid_out, desk.flagged, desk.savings)
