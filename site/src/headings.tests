@@ -36,3 +36,49 @@ test "a heading that's too long for a side runs on, and its end goes with what f
   expect sides(long, narrow) == [5, 2]
   expect sides(long + "Hello", narrow) == [3, 5]
 }
+
+// Each of these fits on a side.
+type Rows = Int where 1 <= it <= 5
+type Block = heading(Rows) | exercise(Rows) | line
+
+fn Block.rows(self) -> Int {
+  match self {
+    :heading(rows) | :exercise(rows) => rows
+    :line => 1
+  }
+}
+
+fn Block.typed(self) -> Text {
+  match self {
+    :heading(rows) => "#{" extraordinary".repeat(rows)}\n"
+    :exercise(rows) => exercise_of(rows)
+    :line => "\nHello\n"
+  }
+}
+
+// A slow model of README.md's rule, which shares nothing with the code.
+fn right_sides(blocks: [Block], room: Int) -> List<Int> {
+  var filled = List<Int>()
+  for at, block in blocks {
+    follower = blocks[at..].find_where(later => later is not :heading(_)) else 0
+    together = blocks[at..=at + follower].sum(later => later.rows())
+    needed = if together <= room { together } else { block.rows() }
+    if (filled.last() else room) + needed > room { filled.push(0) }
+    filled[filled.size - 1] += block.rows()
+  }
+
+  filled
+}
+
+type Height = Int where 6 <= it <= 9
+
+test "a heading moves with what follows, or else stays if all of it fits, or else moves whole" (
+  blocks: List<Block>,
+  height: Height,
+  is_numbered: Bool,
+  is_two_sided: Bool,
+) {
+  paper = Paper { width: 20, height, is_numbered, is_two_sided }
+  text = blocks.map(block => block.typed()).join("")
+  expect sides(text, paper) == right_sides(blocks, paper.room())
+}

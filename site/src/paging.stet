@@ -39,12 +39,25 @@ pub spec fn is_tied_together(rows: [Level], from: Int, to: Int) -> Bool {
     and not (to < rows.size and rows[to].is_tied and is_inside(rows[to], rows[from]))
 }
 
-// Whether a side can end before the row `end` without splitting either of those, if it fits on
-// one.
+// Whether these rows are the whole of one heading.
+pub spec fn is_heading(rows: [Level], from: Int, to: Int) -> Bool {
+  0 <= from < to <= rows.size
+    and rows[from].kind == :heading
+    and not rows[from].is_run_over
+    and (every at in from + 1..to { rows[at].is_run_over })
+    and not (to < rows.size and rows[to].is_run_over)
+}
+
+// Whether these rows are any of those three, which have to share a side if they fit on one.
+spec fn is_whole(rows: [Level], from: Int, to: Int) -> Bool {
+  is_exercise(rows, from, to) or is_tied_together(rows, from, to) or is_heading(rows, from, to)
+}
+
+// Whether a side can end before the row `end` without splitting a whole that fits on one.
 pub spec fn splits_nothing(rows: [Level], room: Int, end: Int) -> Bool {
   every from in 0..end {
     every to in end + 1..=rows.size {
-      if is_exercise(rows, from, to) or is_tied_together(rows, from, to) { to - from > room }
+      if is_whole(rows, from, to) { to - from > room }
     }
   }
 }
@@ -119,8 +132,7 @@ pub fn side_end(rows: [Level], from: Int, room: Int) -> Int {
     // Whatever has begun, and fits on a side, will end on this one.
     invariant every start in 0..at {
       every end in 0..=rows.size {
-        is_whole = is_exercise(rows, start, end) or is_tied_together(rows, start, end)
-        if is_whole and end - start <= room { end <= from + room }
+        if is_whole(rows, start, end) and end - start <= room { end <= from + room }
       }
     }
 

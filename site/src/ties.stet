@@ -1,8 +1,8 @@
-// Joins the claims about marks, rows and sides into one promise about what was typed.
+// Joins the claims about marks, headings, rows and sides into promises about what was typed.
 import ./both_sides { back_end }
 import ./layout { Layout, Row, have_rows, is_row_of, keep_levels }
 import ./outline { Paragraph, follow_marks, is_marked_inside }
-import ./paging { is_tied_together }
+import ./paging { is_heading, is_tied_together }
 import ./paper { Paper }
 
 // Whether each paragraph after `first`, up to and including `last`, is marked as inside it.
@@ -64,6 +64,25 @@ pub proof fn marked_lines_are_never_split(
         layout.paragraphs[last].line,
       ) {
     rows_are_tied(layout.rows, layout.paragraphs, first, last, from, to)
+  }
+}
+
+// A heading that fits on a side is never split between sides.
+pub proof fn headings_are_never_split(text: Str, paper: Paper, at: Int, from: Int, to: Int) {
+  claim if Layout(text, paper) returns layout
+      and layout.paragraphs.get(at) is some(heading)
+      and heading.kind == :heading
+      and are_rows_of(layout.rows, from, to, heading.line, heading.line)
+      and to - from <= paper.room() {
+    every side in layout.sides { not (from < side.to < to) }
+  }
+
+  if Layout(text, paper) returns layout
+      and layout.paragraphs.get(at) is some(heading)
+      and heading.kind == :heading
+      and are_rows_of(layout.rows, from, to, heading.line, heading.line) {
+    prove is_row_of(layout.rows, from, layout.paragraphs, at)
+    prove is_heading(layout.rows.map(row => row.level()), from, to)
   }
 }
 
