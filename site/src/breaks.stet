@@ -1,7 +1,7 @@
 // Finds the rows where the teacher's breaks begin a sheet. A break that's inside something that
 // has to stay whole waits until that ends.
 import ./both_sides { back_end, can_end_sheet }
-import ./paging { Level, exercise_end, splits_nothing, whole_end }
+import ./paging { Level, exercise_end, heading_around, splits_nothing, whole_end }
 import ./paper { Paper }
 
 // Whether a sheet can begin at the row `at` without splitting anything that has to stay whole.
@@ -54,6 +54,7 @@ fn is_held(rows: [Level], paper: Paper, at: Int) -> Bool {
   claim result == not is_free(rows, paper, at)
 
   room = paper.room()
+  if heading_around(rows, at, room) is some(heading) and heading.from < at { return true }
   for from in max(at - room * paper.sides_per_sheet(), 0)..at {
     if exercise_end(rows, from) <= at { continue }
     if whole_end(rows, from, room) is some(end) and end > at { return true }

@@ -39,7 +39,8 @@ test "a heading just above a break stays where it is" {
   expect sides("# Test\n---\nHello") == [1, 1]
   expect sides(hellos(4) + "# Test\n---\nHello") == [5, 1]
   expect sides(hellos(4) + "# Unit\n# Test\n---\nHello") == [5, 1, 1]
-  expect sides(hellos(4) + long_heading + "---\nHello") == [5, 1, 1]
+  expect sides(hellos(4) + long_heading + "---\nHello") == [4, 2, 1]
+  expect sides(hellos(3) + long_heading + "---\nHello") == [5, 1]
 }
 
 test "numbers count on past a break" {
@@ -85,9 +86,15 @@ test "on both sides, a heading above a break doesn't move with a longer exercise
 }
 
 test "a heading above a break stays where it is, even if a sheet would begin there anyway" {
-  above = hellos(4) + long_heading
+  above = hellos(4) + "# Unit\n# Test\n"
   expect sides(above + exercise_of(10), on: two_sided) == [4, 2, 5, 5]
   expect sides(above + "---\n" + exercise_of(10), on: two_sided) == [5, 1, 5, 5]
+
+  // One that doesn't all fit there begins the next side, with a break or without.
+  for between in ["", "---\n"] {
+    expect sides(hellos(4) + long_heading + between + exercise_of(10), on: two_sided)
+      == [4, 2, 5, 5]
+  }
 }
 
 test "on both sides, a break waits for an exercise that fits on the two of a sheet" {

@@ -1,7 +1,9 @@
 // Joins the claims about breaks, rows and sides into promises about what was typed.
 import ./breaks { is_asked_start, is_free }
 import ./layout { Layout, Row, have_rows, is_row_of, keep_levels }
-import ./outline { Paragraph, follow_breaks, has_break_between, is_numbered_one, is_sheet_break, lines_of }
+import ./outline {
+  Paragraph, follow_breaks, has_break_between, is_numbered_one, is_sheet_break, lines_of,
+}
 import ./paging { Level }
 import ./paper { Paper }
 
@@ -10,7 +12,7 @@ spec fn is_below_break(rows: [Row], lines: [List<Char>], at: Int) -> Bool {
 }
 
 // If a break is typed just above the row `at`, a sheet begins there, or else by the first row that
-// needn't stay with the one above it. A row that's no part of an exercise never has to.
+// needn't stay with the one above it. A heading, a paragraph or an outermost exercise never has to.
 pub proof fn breaks_begin_sheets(text: Str, paper: Paper, at: Int, later: Int) {
   claim if Layout(text, paper) returns layout
       and is_below_break(layout.rows, lines_of(text), at)
@@ -22,12 +24,23 @@ pub proof fn breaks_begin_sheets(text: Str, paper: Paper, at: Int, later: Int) {
     }
   }
 
+  decreases later
+
   if Layout(text, paper) returns layout
       and is_below_break(layout.rows, lines_of(text), at)
       and at <= later < layout.rows.size {
     levels = layout.rows.map(row => row.level())
     row_follows_break(layout.rows, layout.paragraphs, lines_of(text), at)
-    if layout.rows[later].kind.depth() == 0 { prove is_free(levels, paper, later) }
+    if layout.rows[later].kind.depth() == 0 {
+      // No sheet begins inside a heading, but one has begun by its first row.
+      if layout.rows[later].is_run_over {
+        prove at < later and layout.rows[later - 1].kind.depth() == 0
+        breaks_begin_sheets(text, paper, at, later - 1)
+      } else {
+        prove is_free(levels, paper, later)
+      }
+    }
+
     if is_free(levels, paper, later) { stops_waiting(levels, paper, at, later) }
   }
 }

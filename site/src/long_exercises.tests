@@ -167,7 +167,11 @@ fn expect_nothing_split(layout: Layout) {
   }
 
   expect side_of_row.size == layout.rows.size
-  for at in 0..layout.paragraphs.size {
+  for at, paragraph in layout.paragraphs {
+    if paragraph.kind == :heading {
+      expect side_of_row[first_row(layout, at)] == side_of_row[first_row(layout, at + 1) - 1]
+    }
+
     for whole in wholes_at(layout, at) {
       (first, last) = (side_of_row[whole.from], side_of_row[whole.to - 1])
       sides_needed = alone(layout, whole.from, whole.to).size

@@ -42,10 +42,10 @@ pub spec fn is_tied_together(rows: [Level], from: Int, to: Int) -> Bool {
 // Whether these rows are the whole of one heading.
 pub spec fn is_heading(rows: [Level], from: Int, to: Int) -> Bool {
   0 <= from < to <= rows.size
-    and rows[from].kind == :heading
-    and not rows[from].is_run_over
-    and (every at in from + 1..to { rows[at].is_run_over })
-    and not (to < rows.size and rows[to].is_run_over)
+    and (every at in from..to {
+      rows[at].kind == :heading and rows[at].is_run_over == (at > from)
+    })
+    and not (to < rows.size and rows[to].kind == :heading and rows[to].is_run_over)
 }
 
 // Whether these rows are any of those three, which have to share a side if they fit on one.
@@ -148,15 +148,32 @@ fn kept_end(rows: [Level], at: Int, room: Int) -> Int {
   claim result > at
   claim if whole_end(rows, at, room) is some(end) { result == end }
 
+  // Only its first row decides where a heading goes.
+  own = heading_around(rows, at, room) else Span { from: at, to: at + 1 }
+  if own.from < at { return own.to }
+
   for next in at..min(at + room, rows.size) {
     // A heading isn't kept with what's beyond a break.
     if next > at and rows[next].follows_break and rows[next - 1].kind == :heading { break }
     end = whole_end(rows, next, room) else continue
-    return if end - at <= room { end } else { at + 1 }
+    return if end - at <= room { end } else { own.to }
   }
 
-  at + 1
+  own.to
 }
+
+// The heading that the row at `at` is in, if it's in one that fits on a side.
+pub fn heading_around(rows: [Level], at: Int, room: Int) -> Span? {
+  require 0 <= at < rows.size
+
+  from = try rows[..=at].find_last_where(row => not continues_heading(row))
+  if rows[from].kind != :heading { return none }
+  below = rows[at + 1..]
+  to = at + 1 + (below.find_where(row => not continues_heading(row)) else below.size)
+  if to - from <= room { Span { from, to } } else { none }
+}
+
+fn continues_heading(row: Level) -> Bool { row.kind == :heading and row.is_run_over }
 
 // The end of the exercise or part that begins at `at`, or of its marked lines if only they fit on a
 // side. This is none for a row that shouldn't be the last on a side: a heading, or else the first

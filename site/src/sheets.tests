@@ -39,6 +39,18 @@ test "a sheet that ends early says why" {
     == ["1 line left empty, to keep “Rivers” with what follows"]
 }
 
+test "a heading that moves to stay whole doesn't say that it's kept with what follows" {
+  heading = "# Words that we have learned in this lesson so far\n"
+  tab = tab_with(filler(24) + heading)
+  expect tab.texts(css(".sheet header span")) == ["24 of 25 lines", "2 of 25 lines"]
+  expect tab.texts(css("#sheet-1 .spare"))
+    == ["1 line left empty, to keep “Words that we have…” together"]
+
+  tab.type("Handout text", filler(24) + heading + "crow")
+  expect tab.texts(css("#sheet-1 .spare"))
+    == ["1 line left empty, to keep “Words that we have” with what follows"]
+}
+
 test "an empty handout has no sheets, and says what to do" {
   tab = tab_with("")
   expect tab.count(css(".sheet")) == 0
