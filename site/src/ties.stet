@@ -81,7 +81,6 @@ pub proof fn headings_are_never_split(text: Str, paper: Paper, at: Int, from: In
       and layout.paragraphs.get(at) is some(heading)
       and heading.kind == :heading
       and are_rows_of(layout.rows, from, to, heading.line, heading.line) {
-    prove is_row_of(layout.rows, from, layout.paragraphs, at)
     prove is_heading(layout.rows.map(row => row.level()), from, to)
   }
 }
