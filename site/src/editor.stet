@@ -1,8 +1,9 @@
 // An ordinary textarea, so that typing and undo are the browser's own. A clear copy of its text
 // lies behind it and wraps in the same way, and carries the marks.
+import ./cursor
 import ./desk
 import ./marking { MarkedLine, mark_up }
-import ./text_field { TextField }
+import ./text_field
 
 pub view Editor() {
   live lines = mark_up(desk.text, desk.laid_out, desk.flagged, desk.savings)
@@ -21,7 +22,21 @@ pub view Editor() {
         <div class="marks" aria-hidden="true">
           for index, line in @lines key index { <TypedLine index={index} line={line}/> }
         </div>
-        <TextField/>
+        <textarea
+          id="handout-text"
+          key={(desk.open_id, text_field.renewals)}
+          aria-label="Handout text"
+          aria-describedby="syntax"
+          placeholder="# A title\n\nA few lines to read.\n\n1. A question about them"
+          value={desk.text}
+          on.input={
+            text_field.take_input(value)
+            cursor.read_caret()
+          }
+          on.keyup={cursor.read_caret()}
+          on.pointerup={cursor.read_caret()}
+          on.blur={cursor.forget_caret()}
+        ></textarea>
       </div>
     </div>
   </div>

@@ -67,3 +67,9 @@ test "a break says that it waits, for just as long as its exercise fits on a she
   expect tab.count(css(".waiting")) == 0
   expect tab.texts(css("#typed-3 .sheet-start")) == ["Sheet 2"]
 }
+
+test "the textarea lies exactly over its marks" {
+  set_time_limit(120s)
+  tab = tab_with(filler(40))
+  expect tab.bounding_box("Handout text") == tab.bounding_box(css(".marks"))
+}

@@ -1,5 +1,5 @@
-// The textarea. Its undo is the browser's own, whose steps fit only the text that they were made
-// in. So the page either types a change in, or starts a new textarea, which has no steps.
+// Keeps the editor's undo safe. That's the browser's own, whose steps fit only the text that they
+// were made in. So the page either types a change in, or starts a new textarea, which has no steps.
 import browser
 import ./cursor
 import ./desk
@@ -10,7 +10,7 @@ const most_lines_retyped = 200
 
 // The text that the textarea's undo steps lead up to.
 var typed = desk.text
-var renewals = 0
+pub var renewals = 0
 
 // This covers any change that wasn't typed in, such as one from another tab.
 task renew {
@@ -25,26 +25,11 @@ task renew {
   }
 }
 
-pub view TextField() {
-  <textarea
-    id="handout-text"
-    key={(desk.open_id, @renewals)}
-    aria-label="Handout text"
-    aria-describedby="syntax"
-    placeholder="# A title\n\nA few lines to read.\n\n1. A question about them"
-    value={desk.text}
-    on.input={
-      // One change of several lines can send an event for each.
-      if value != @typed {
-        @typed = value
-        desk.write(value)
-      }
-      cursor.read_caret()
-    }
-    on.keyup={cursor.read_caret()}
-    on.pointerup={cursor.read_caret()}
-    on.blur={cursor.forget_caret()}
-  ></textarea>
+// One change of several lines can send an event for each, with the same text.
+pub fn take_input(text: Str) {
+  if text == @typed { return }
+  @typed = text
+  desk.write(text)
 }
 
 fn has_focus() -> Bool { document.active_element?.id == "handout-text" }
