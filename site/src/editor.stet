@@ -29,10 +29,7 @@ pub view Editor() {
           aria-describedby="syntax"
           placeholder="# A title\n\nA few lines to read.\n\n1. A question about them"
           value={desk.text}
-          on.input={
-            text_field.take_input(value)
-            cursor.read_caret()
-          }
+          on.input={text_field.take_input(value)}
           on.keyup={cursor.read_caret()}
           on.pointerup={cursor.read_caret()}
           on.blur={cursor.forget_caret()}

@@ -30,6 +30,7 @@ pub fn take_input(text: Str) {
   if text == @typed { return }
   @typed = text
   desk.write(text)
+  cursor.read_caret()
 }
 
 fn has_focus() -> Bool { document.active_element?.id == "handout-text" }
