@@ -1,26 +1,18 @@
-import ./helpers { dots, exercise_of, hellos }
+import ./helpers {
+  dots, exercise_of, five_lines, five_lines_both_sides, hellos, long_heading, sides,
+}
 import ./layout { Layout }
 import ./output { handout_text }
 import ./trims { find_savings }
 
-const small = Paper { height: 5 }
-const two_sided = Paper { height: 5, is_two_sided: true }
-
-// How many rows each side has.
-fn sides(text: Str, on: Paper = small) -> List<Int> {
-  Layout(text, on).sides.map(side => side.to - side.from)
-}
-
 // The number at the foot of a side.
 fn number_on(layout: Layout, index: Int) -> Text { dots(layout.embossed(index)[4]).trim() }
-
-// This takes two rows.
-const long_heading = "# Words that we have learned in this lesson so far\n"
 
 test "what follows a break goes on a fresh sheet, however much room is left" {
   text = hellos(2) + "---\nHello"
   expect sides(text) == [2, 1]
-  expect handout_text(Layout(text, small), :ascii) == "  ,HELLO\r\n  ,HELLO\r\n\u{c}  ,HELLO\r\n"
+  expect handout_text(Layout(text, five_lines), :ascii)
+    == "  ,HELLO\r\n  ,HELLO\r\n\u{c}  ,HELLO\r\n"
 
   answers = Layout(exercise_of(3) + "---\n# Answers\nHello", Paper { height: 25 })
   expect answers.sides.map(side => side.to - side.from) == [3, 2]
@@ -44,9 +36,9 @@ test "a heading just above a break stays where it is" {
 }
 
 test "numbers count on past a break" {
-  laid_out = Layout(hellos(2) + "---\nHello", Paper { ..small, is_numbered: true })
+  laid_out = Layout(hellos(2) + "---\nHello", Paper { ..five_lines, is_numbered: true })
   expect [0, 1].map(index => number_on(laid_out, index)) == ["⠼⠁", "⠼⠃"]
-  on_both = Layout(hellos(2) + "---\nHello", Paper { ..two_sided, is_numbered: true })
+  on_both = Layout(hellos(2) + "---\nHello", Paper { ..five_lines_both_sides, is_numbered: true })
   expect [0, 2].map(index => number_on(on_both, index)) == ["⠼⠁", "⠼⠉"]
 }
 
@@ -72,37 +64,40 @@ test "in an exercise that's too long for a sheet, a break waits only for a part 
 
 test "on both sides, a fresh sheet is the next front" {
   text = hellos(2) + "---\nHello"
-  expect sides(text, on: two_sided) == [2, 0, 1]
-  expect handout_text(Layout(text, two_sided), :ascii)
+  expect sides(text, on: five_lines_both_sides) == [2, 0, 1]
+  expect handout_text(Layout(text, five_lines_both_sides), :ascii)
     == "  ,HELLO\r\n  ,HELLO\r\n\u{c}\r\n\u{c}  ,HELLO\r\n"
-  expect sides(hellos(5) + "---\nHello", on: two_sided) == [5, 0, 1]
-  expect sides(hellos(7) + "---\nHello", on: two_sided) == [5, 2, 1]
-  expect sides(hellos(10) + "---\nHello\n---", on: two_sided) == [5, 5, 1]
+  expect sides(hellos(5) + "---\nHello", on: five_lines_both_sides) == [5, 0, 1]
+  expect sides(hellos(7) + "---\nHello", on: five_lines_both_sides) == [5, 2, 1]
+  expect sides(hellos(10) + "---\nHello\n---", on: five_lines_both_sides) == [5, 5, 1]
 }
 
 test "on both sides, a heading above a break doesn't move with a longer exercise below it" {
-  expect sides(hellos(6) + "# Test\n---\n" + exercise_of(7), on: two_sided) == [5, 2, 5, 2]
-  expect sides(hellos(6) + "# Test\n---\n# Words\n" + exercise_of(7), on: two_sided) == [5, 2, 5, 3]
+  expect sides(hellos(6) + "# Test\n---\n" + exercise_of(7), on: five_lines_both_sides)
+    == [5, 2, 5, 2]
+  expect sides(hellos(6) + "# Test\n---\n# Words\n" + exercise_of(7), on: five_lines_both_sides)
+    == [5, 2, 5, 3]
 }
 
 test "a heading above a break stays where it is, even if a sheet would begin there anyway" {
   above = hellos(4) + "# Unit\n# Test\n"
-  expect sides(above + exercise_of(10), on: two_sided) == [4, 2, 5, 5]
-  expect sides(above + "---\n" + exercise_of(10), on: two_sided) == [5, 1, 5, 5]
+  expect sides(above + exercise_of(10), on: five_lines_both_sides) == [4, 2, 5, 5]
+  expect sides(above + "---\n" + exercise_of(10), on: five_lines_both_sides) == [5, 1, 5, 5]
 
   // One that doesn't all fit there begins the next side, with a break or without.
   for between in ["", "---\n"] {
-    expect sides(hellos(4) + long_heading + between + exercise_of(10), on: two_sided)
+    expect sides(hellos(4) + long_heading + between + exercise_of(10), on: five_lines_both_sides)
       == [4, 2, 5, 5]
   }
 }
 
 test "on both sides, a break waits for an exercise that fits on the two of a sheet" {
   opening = exercise_of(2) + "---\n"
-  expect sides(opening + "- x\n".repeat(8) + "2. Say.", on: two_sided) == [5, 5, 1]
-  expect sides(opening + "- x\n".repeat(4) + "2. Say.", on: two_sided) == [1, 5, 1]
-  expect sides("1. Say.\n---\n" + "- x\n".repeat(6) + "2. Say.", on: two_sided) == [5, 2, 1]
-  expect sides("1. Say.\n---\n" + "- x\n".repeat(10), on: two_sided) == [1, 0, 5, 5]
+  expect sides(opening + "- x\n".repeat(8) + "2. Say.", on: five_lines_both_sides) == [5, 5, 1]
+  expect sides(opening + "- x\n".repeat(4) + "2. Say.", on: five_lines_both_sides) == [1, 5, 1]
+  expect sides("1. Say.\n---\n" + "- x\n".repeat(6) + "2. Say.", on: five_lines_both_sides)
+    == [5, 2, 1]
+  expect sides("1. Say.\n---\n" + "- x\n".repeat(10), on: five_lines_both_sides) == [1, 0, 5, 5]
 }
 
 const answer_key = "---\n1. A crow.\n2. Thirst."
@@ -120,7 +115,7 @@ test "answers that begin at 1 after a break get a sheet of their own, at the mar
 test "no trim saves a sheet by putting the answers with the questions" {
   text = "Exercise 1\n1. Who?\n2. Read the story of the thirsty crow again.\n{answer_key}"
   expect sides(text) == [4, 2]
-  expect find_savings(Layout(text, small)).is_empty()
+  expect find_savings(Layout(text, five_lines)).is_empty()
 }
 
 test "a break still waits if what follows it isn't number 1, or is marked" {

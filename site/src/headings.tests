@@ -1,5 +1,5 @@
 // Where a heading goes when it takes several rows.
-import ./helpers { exercise_of, hellos }
+import ./helpers { exercise_of, hellos, long_heading, sides }
 import ./layout { Layout }
 import ./paper { Paper }
 
@@ -8,33 +8,28 @@ const narrow = Paper { width: 20, height: 5 }
 // On narrow paper, this takes two rows.
 const crow = "# The Thirsty Crow\n"
 
-// How many rows each side has.
-fn sides(text: Str, paper: Paper) -> List<Int> {
-  Layout(text, paper).sides.map(side => side.to - side.from)
-}
-
 test "a heading that doesn't fit with its exercise stays whole, and wastes no sheet" {
   text = crow + exercise_of(17) + "2. Write."
   a5 = Paper { width: 20, height: 18 }
-  expect sides(text, a5) == [2, 18]
+  expect sides(text, on: a5) == [2, 18]
   expect Layout(text, Paper { ..a5, is_two_sided: true }).sheet_count() == 1
 
-  words = "# Words that we have learned in this lesson so far\n1. Say.\n"
-  expect sides(words + "- x\n".repeat(23) + "2. Write.", Paper {}) == [2, 25]
+  words = long_heading + "1. Say.\n"
+  expect sides(words + "- x\n".repeat(23) + "2. Write.", on: Paper {}) == [2, 25]
 }
 
 test "a heading begins the next side if it doesn't all fit where it is" {
-  expect sides(hellos(4) + crow, narrow) == [4, 2]
+  expect sides(hellos(4) + crow, on: narrow) == [4, 2]
 }
 
 test "a heading still moves with what follows, if they fit together" {
-  expect sides(hellos(2) + crow + exercise_of(2) + "2. Write.", narrow) == [2, 5]
+  expect sides(hellos(2) + crow + exercise_of(2) + "2. Write.", on: narrow) == [2, 5]
 }
 
 test "a heading that's too long for a side runs on, and its end goes with what follows" {
   long = "# {"crow ".repeat(21)}\n"
-  expect sides(long, narrow) == [5, 2]
-  expect sides(long + "Hello", narrow) == [3, 5]
+  expect sides(long, on: narrow) == [5, 2]
+  expect sides(long + "Hello", on: narrow) == [3, 5]
 }
 
 // Each of these fits on a side.
@@ -80,5 +75,5 @@ test "a heading moves with what follows, or else stays if all of it fits, or els
 ) {
   paper = Paper { width: 20, height, is_numbered, is_two_sided }
   text = blocks.map(block => block.typed()).join("")
-  expect sides(text, paper) == right_sides(blocks, paper.room())
+  expect sides(text, on: paper) == right_sides(blocks, paper.room())
 }

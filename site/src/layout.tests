@@ -1,4 +1,4 @@
-import ./helpers { dots }
+import ./helpers { dots, expect_together_if_they_fit }
 
 const small = Paper { width: 20, height: 5 }
 
@@ -41,10 +41,6 @@ test "a typed exercise that fits on a sheet is on one" (exercises: List<List<Wor
 
   laid_out = Layout(lines.join("\n"), Paper { width: 20, height: 8 })
   for exercise in typed {
-    rows_on_each = laid_out.sides.map(side => {
-      laid_out.rows[side.from..side.to].count(row => exercise.from <= row.line < exercise.to)
-    })
-
-    expect rows_on_each.sum() > 8 or rows_on_each.count(rows => rows > 0) == 1
+    expect_together_if_they_fit(laid_out, exercise.from, exercise.to)
   }
 }

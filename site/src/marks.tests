@@ -2,7 +2,7 @@
 // against the rules in README.md.
 import random
 import ./braille { translate }
-import ./helpers { dots }
+import ./helpers { dots, expect_together_if_they_fit }
 import ./layout { Layout }
 import ./outline { Kind, read_outline }
 import ./paper { Paper }
@@ -85,7 +85,6 @@ type Height = Int where 5 <= it <= 12
 
 fn expect_none_split(lines: [Line], paper: Paper) {
   laid_out = lay_out(lines, paper)
-  room = if paper.is_numbered { paper.height - 1 } else { paper.height }
   for from, kind in right_kinds(lines) {
     if kind is none | some(:heading) { continue }
     var to = from + 1
@@ -96,11 +95,7 @@ fn expect_none_split(lines: [Line], paper: Paper) {
     }
 
     if to == from + 1 { continue }
-    rows_on_each = laid_out.sides.map(side => {
-      laid_out.rows[side.from..side.to].count(row => from <= row.line < to)
-    })
-
-    expect rows_on_each.sum() > room or rows_on_each.count(rows => rows > 0) == 1
+    expect_together_if_they_fit(laid_out, from, to)
   }
 }
 

@@ -1,4 +1,4 @@
-import ./helpers { exercise_of, hellos }
+import ./helpers { exercise_of, five_lines_both_sides, hellos }
 import ./paper { Height, Paper }
 
 const small = Paper { width: 20, height: 5 }
@@ -16,7 +16,7 @@ test "lines end as each format expects, and a form feed starts the next sheet" {
 }
 
 test "a form feed goes between sides, and an empty back is one empty line" {
-  paper = Paper { height: 5, is_two_sided: true }
+  paper = five_lines_both_sides
   front = "  ,HELLO\r\n".repeat(5)
   expect handout_text(Layout(hellos(11), paper), :ascii) == "{front}\u{c}{front}\u{c}  ,HELLO\r\n"
 

@@ -1,5 +1,5 @@
 import test_tabs { css }
-import ./helpers { exercise_of, hellos }
+import ./helpers { exercise_of, hellos, long_heading }
 import ./page_helpers { filler, flip_switch, tab_with, two_sided_tab }
 
 with test_tabs
@@ -40,13 +40,12 @@ test "a sheet that ends early says why" {
 }
 
 test "a heading that moves to stay whole doesn't say that it's kept with what follows" {
-  heading = "# Words that we have learned in this lesson so far\n"
-  tab = tab_with(filler(24) + heading)
+  tab = tab_with(filler(24) + long_heading)
   expect tab.texts(css(".sheet header span")) == ["24 of 25 lines", "2 of 25 lines"]
   expect tab.texts(css("#sheet-1 .spare"))
     == ["1 line left empty, to keep “Words that we have…” together"]
 
-  tab.type("Handout text", filler(24) + heading + "crow")
+  tab.type("Handout text", filler(24) + long_heading + "crow")
   expect tab.texts(css("#sheet-1 .spare"))
     == ["1 line left empty, to keep “Words that we have” with what follows"]
 }

@@ -1,6 +1,7 @@
 // Makes up worksheets whose levels are known, types them as a teacher would, and checks what a
 // pupil gets. The proofs start from each row's level, so they can't tell if a label was misread.
 import random
+import ./helpers { expect_together_if_they_fit }
 import ./layout { Layout }
 import ./outline { Kind }
 import ./paper { Paper }
@@ -220,16 +221,11 @@ fn expect_right_levels(items: [Item]) {
 
 fn expect_nothing_split(items: [Item], paper: Paper) {
   laid_out = lay_out(items, paper)
-  room = if paper.is_numbered { paper.height - 1 } else { paper.height }
   for from, question in items {
     some(:exercise(level)) = question.kind else continue
     var to = from + 1
     while to < items.size and (items[to].kind?.depth() else level + 1) > level { to += 1 }
-    rows_on_each = laid_out.sides.map(side => {
-      laid_out.rows[side.from..side.to].count(row => from <= row.line < to)
-    })
-
-    expect rows_on_each.sum() > room or rows_on_each.count(rows => rows > 0) == 1
+    expect_together_if_they_fit(laid_out, from, to)
   }
 }
 
