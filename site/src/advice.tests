@@ -1,6 +1,6 @@
 import test_tabs { css }
-import ./helpers { hellos }
-import ./page_helpers { filler, flip_switch, tab_with, two_sided_tab }
+import ./helpers { five_lines, five_lines_both_sides, hellos }
+import ./page_helpers { flip_switch, tab_with }
 
 with test_tabs
 
@@ -9,7 +9,7 @@ const field = "The crow flew over the field to look for water.\n"
 const stones = "She dropped the stones in, one after another.\n"
 
 test "trims are listed easiest first, with what they would save" {
-  tab = tab_with(filler(22) + field + stones)
+  tab = tab_with(hellos(22) + field + stones)
   expect tab.texts(css(".savings h2")) == ["One small trim would fit this on 1 sheet"]
   expect tab.has_text(css(".savings > p"), "Shorten any one of these to save 12 sheets in all.")
   expect tab.texts(css(".savings li p")) == ["…in, one after another", "…field to look for water"]
@@ -17,7 +17,7 @@ test "trims are listed easiest first, with what they would save" {
 }
 
 test "Show selects a trim's words, and deleting them saves the sheet" {
-  tab = tab_with("“Crow”\n" + filler(23) + field)
+  tab = tab_with("“Crow”\n" + hellos(23) + field)
   tab.click("Show for water")
   tab.press("backspace")
   expect tab.texts(css(".sheet .print")).last() == "The crow flew over the field to look."
@@ -26,7 +26,7 @@ test "Show selects a trim's words, and deleting them saves the sheet" {
 }
 
 test "trims that only work together say so" {
-  tab = tab_with(filler(48) + field + stones)
+  tab = tab_with(hellos(48) + field + stones)
   tab.type("Copies", "5")
   tab.press("enter")
   expect tab.texts(css(".savings h2")) == ["2 small trims would fit this on 2 sheets"]
@@ -35,7 +35,7 @@ test "trims that only work together say so" {
 }
 
 test "no trim is offered when none would help" {
-  tab = tab_with(filler(27) + field)
+  tab = tab_with(hellos(27) + field)
   expect tab.texts(css(".verdict"))
     == ["The last sheet has 4 lines. No small trim was found that saves a sheet."]
 }
@@ -74,21 +74,21 @@ test "Undo is withdrawn once it would lose newer typing" {
 const story = "Read the story of the thirsty crow again."
 
 test "on both sides, a trim that saves a whole sheet is suggested" {
-  tab = two_sided_tab(hellos(9) + story)
+  tab = tab_with(hellos(9) + story, on: five_lines_both_sides)
   expect tab.texts(css(".savings h2")) == ["One small trim would fit this on 1 sheet"]
   expect tab.has_text(css(".savings > p"), "Shorten this to save 12 sheets in all.")
   expect tab.texts(css(".savings mark")) == ["again"]
 }
 
 test "a trim that saves only a side isn't suggested" {
-  tab = two_sided_tab(hellos(each(4, 14)) + story)
+  tab = tab_with(hellos(each(4, 14)) + story, on: five_lines_both_sides)
   expect tab.count(css(".savings, .trim")) == 0
   flip_switch(tab)
   expect tab.texts(css(".savings mark")) == ["again"]
 }
 
 test "the note about the last sheet counts the lines on both its sides" {
-  tab = two_sided_tab(hellos(3))
+  tab = tab_with(hellos(3), on: five_lines_both_sides)
   expect tab.texts(css(".verdict")) == ["It fits on one sheet, with 7 lines to spare."]
   tab.type("Handout text", hellos(9))
   expect tab.texts(css(".verdict")) == ["It fits on one sheet, with 1 line to spare."]
@@ -99,8 +99,7 @@ test "the note about the last sheet counts the lines on both its sides" {
 }
 
 test "a trim is suggested if it saves a sheet before a break, but not if the break would undo that" {
-  tab = two_sided_tab(hellos(4) + "{story}\n---\n" + hellos(5))
-  flip_switch(tab)
+  tab = tab_with(hellos(4) + "{story}\n---\n" + hellos(5), on: five_lines)
   expect tab.texts(css(".sheet header span")) == ["5 of 5 lines", "1 of 5 lines", "5 of 5 lines"]
   expect tab.texts(css(".savings h2")) == ["One small trim would fit this on 2 sheets"]
   expect tab.has_text(css(".savings > p"), "Shorten this to save 12 sheets in all.")

@@ -1,6 +1,6 @@
 import test_tabs { css, role }
-import ./helpers { exercise_of, hellos }
-import ./page_helpers { filler, flip_switch, tab_with, two_sided_tab }
+import ./helpers { exercise_of, five_lines_both_sides, hellos }
+import ./page_helpers { flip_switch, tab_with }
 
 with test_tabs
 
@@ -18,14 +18,14 @@ test "the braille that's shown is what's copied" {
 }
 
 test "the embosser's file has every sheet, and is named after the handout" {
-  tab = tab_with(filler(25) + "end")
+  tab = tab_with(hellos(25) + "end")
   tab.click("Get braille")
   tab.click(role(:tab, "ASCII braille"))
   expect tab.texts(css("dialog pre"))[1] == "END"
   tab.click("Download .brf")
   [file] = tab.downloads() else panic("one file is downloaded")
-  expect file.name == "line.brf"
-  expect file.body.utf8() == "  LINE\r\n".repeat(25) + "\u{c}  END\r\n"
+  expect file.name == "Hello.brf"
+  expect file.body.utf8() == "  ,HELLO\r\n".repeat(25) + "\u{c}  END\r\n"
 }
 
 test "unsupported characters can't be copied unnoticed" {
@@ -45,7 +45,7 @@ test "Unicode braille downloads as a text file" {
 }
 
 test "on both sides, the dialog has a reminder, and copies the sides that the page draws" {
-  tab = two_sided_tab(hellos(4) + exercise_of(7))
+  tab = tab_with(hellos(4) + exercise_of(7), on: five_lines_both_sides)
   drawn = ["#sheet-1", "#sheet-1-back", "#sheet-2", "#sheet-2-back"].map(
     side => tab.count(css("{side} .line"))
   )

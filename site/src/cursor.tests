@@ -1,5 +1,6 @@
 import test_tabs { css }
-import ./page_helpers { filler, tab_with }
+import ./helpers { hellos }
+import ./page_helpers { tab_with }
 
 with test_tabs
 
@@ -20,7 +21,7 @@ test "clicking a line of braille puts the caret before its words" {
 }
 
 test "the caret is followed onto a later sheet, and is let go with the focus" {
-  tab = tab_with(filler(25) + "The end")
+  tab = tab_with(hellos(25) + "The end")
   expect tab.texts(css(".current .print")) == ["The end"]
   tab.focus("Copies")
   expect tab.count(css(".current")) == 0

@@ -1,6 +1,6 @@
 import test_tabs { css }
-import ./helpers { exercise_of, hellos }
-import ./page_helpers { filler, flip_switch, tab_with, two_sided_tab }
+import ./helpers { exercise_of, five_lines, five_lines_both_sides, hellos }
+import ./page_helpers { flip_switch, tab_with }
 
 with test_tabs
 
@@ -16,25 +16,27 @@ test "a bar shows which lines an exercise keeps together" {
 }
 
 test "the text shows where a sheet begins, even inside a paragraph, and what to trim" {
-  tab = tab_with(filler(24) + "The crow flew over the fields to look for water.")
+  tab = tab_with(hellos(24) + "The crow flew over the fields to look for water.")
   expect tab.texts(css(".sheet-start")) == ["Sheet 2"]
   expect tab.texts(css(".sheet-start + .trim")) == ["for water"]
 }
 
 test "the bar and the drawn sheets keep options with their question" {
   second = "(ii) What did she see?\n(A) a pot\n(B) a well\n2. Write."
-  tab = tab_with("1. Choose.\n(i) Who was thirsty?\n(A) a crow\n(B) a fox\n{second}")
-  tab.store(:local, "settings", `{"paper": {"height": 5}}`)
-  tab.reload()
+  tab = tab_with(
+    "1. Choose.\n(i) Who was thirsty?\n(A) a crow\n(B) a fox\n{second}",
+    on: five_lines,
+  )
   expect tab.texts(css(".opens-exercise")) == ["1. Choose.", "2. Write."]
   expect tab.count(css(".in-exercise")) == 8
   expect tab.texts(css("#sheet-2 .print")).join("\n") == second
 }
 
 test "the bar and the drawn sheets follow the marks" {
-  tab = tab_with("Name\nClass\nDate\nName the bird.\n> (a) crow\n> (b) hen\n# Signs\n> 3 > 2")
-  tab.store(:local, "settings", `{"paper": {"height": 5}}`)
-  tab.reload()
+  tab = tab_with(
+    "Name\nClass\nDate\nName the bird.\n> (a) crow\n> (b) hen\n# Signs\n> 3 > 2",
+    on: five_lines,
+  )
   expect tab.texts(css(".opens-exercise")) == ["Sheet 2 Name the bird."]
   expect tab.count(css(".in-exercise")) == 3
   expect tab.texts(css("#sheet-2 .print"))
@@ -43,7 +45,7 @@ test "the bar and the drawn sheets follow the marks" {
 }
 
 test "the start of a back looks different from the start of a sheet, and an empty one has none" {
-  tab = two_sided_tab(hellos(4) + exercise_of(7))
+  tab = tab_with(hellos(4) + exercise_of(7), on: five_lines_both_sides)
   expect tab.texts(css(".typed:has(.sheet-start)")) == ["Sheet 2 1. Say."]
   expect tab.texts(css(".typed:has(.back-start)")) == ["Back (e) x"]
   flip_switch(tab)
@@ -59,7 +61,10 @@ test "a break looks different from text, and isn't embossed" {
 }
 
 test "a break says that it waits, for just as long as its exercise fits on a sheet" {
-  tab = two_sided_tab("---\n1. Say.\n---\n" + "- x\n".repeat(6) + "2. Say.\n---\nHello\n---")
+  tab = tab_with(
+    "---\n1. Say.\n---\n" + "- x\n".repeat(6) + "2. Say.\n---\nHello\n---",
+    on: five_lines_both_sides,
+  )
   expect tab.count(css(".sheet-break")) == 4 and tab.count(css(".waiting")) == 1
   expect tab.texts(css("#typed-2 .waiting")) == ["Waits, to keep these lines together"]
   expect tab.texts(css(".typed:has(.sheet-start)")) == ["Sheet 2 2. Say.", "Sheet 3 Hello"]
@@ -70,6 +75,6 @@ test "a break says that it waits, for just as long as its exercise fits on a she
 
 test "the textarea lies exactly over its marks" {
   set_time_limit(120s)
-  tab = tab_with(filler(40))
+  tab = tab_with(hellos(40))
   expect tab.bounding_box("Handout text") == tab.bounding_box(css(".marks"))
 }

@@ -1,23 +1,22 @@
+import json
 import test_tabs { BrowserTab, open_tab }
+import ./paper as papers { Paper }
 
-// Prose that takes this many rows, and that no trim could shorten.
-pub fn filler(rows: Int) -> Text { "line\n".repeat(rows) }
-
-pub fn tab_with(text: Str) -> BrowserTab {
+// With no paper given, the tab has the settings of a first visit.
+pub fn tab_with(text: Str, on: Paper? = none) -> BrowserTab {
   tab = open_tab("/")
   tab.type("Handout text", "")
   tab.paste("Handout text", text)
+  if on is some(paper) { reload_on(tab, paper) }
   tab
 }
 
-// A tab that's set to 40 cells and 5 lines, on both sides.
-pub fn two_sided_tab(text: Str) -> BrowserTab {
-  tab = tab_with(text)
-  tab.store(:local, "settings", `{"paper": {"height": 5, "is_two_sided": true}}`)
+pub fn reload_on(tab: BrowserTab, paper: Paper) {
+  tab.store(:local, "settings", "\{\"paper\": {json.encode(paper)}}")
   tab.reload()
-  tab
 }
 
+// Turns "Emboss on both sides" off or on, in a tab that has five lines.
 pub fn flip_switch(tab: BrowserTab) {
   tab.click("40 cells × 5 lines")
   tab.click("Emboss on both sides")

@@ -1,6 +1,6 @@
 import test_tabs { css }
-import ./helpers { exercise_of, hellos, long_heading }
-import ./page_helpers { filler, flip_switch, tab_with, two_sided_tab }
+import ./helpers { exercise_of, five_lines_both_sides, hellos, long_heading }
+import ./page_helpers { flip_switch, tab_with }
 
 with test_tabs
 
@@ -28,24 +28,24 @@ test "lines wrap by cells, and each shows how many it takes" {
 }
 
 test "a sheet that ends early says why" {
-  tab = tab_with(filler(23) + "7. Pick one of these.\n(a) hot\n(b) cold")
+  tab = tab_with(hellos(23) + "7. Pick one of these.\n(a) hot\n(b) cold")
   expect tab.texts(css("#sheet-2 .print")) == ["7. Pick one of these.", "(a) hot", "(b) cold"]
   expect tab.texts(css(".sheet header span")) == ["23 of 25 lines", "3 of 25 lines"]
   expect tab.texts(css(".spare"))
     == ["2 lines left empty, to keep “7. Pick one of…” together", "22 lines to spare"]
 
-  tab.type("Handout text", filler(24) + "# Rivers\nThe Ganga")
+  tab.type("Handout text", hellos(24) + "# Rivers\nThe Ganga")
   expect tab.texts(css("#sheet-1 .spare"))
     == ["1 line left empty, to keep “Rivers” with what follows"]
 }
 
 test "a heading that moves to stay whole doesn't say that it's kept with what follows" {
-  tab = tab_with(filler(24) + long_heading)
+  tab = tab_with(hellos(24) + long_heading)
   expect tab.texts(css(".sheet header span")) == ["24 of 25 lines", "2 of 25 lines"]
   expect tab.texts(css("#sheet-1 .spare"))
     == ["1 line left empty, to keep “Words that we have…” together"]
 
-  tab.type("Handout text", filler(24) + long_heading + "crow")
+  tab.type("Handout text", hellos(24) + long_heading + "crow")
   expect tab.texts(css("#sheet-1 .spare"))
     == ["1 line left empty, to keep “Words that we have” with what follows"]
 }
@@ -57,7 +57,7 @@ test "an empty handout has no sheets, and says what to do" {
 }
 
 test "on both sides, each drawn side says which sheet it's on and which way up" {
-  tab = two_sided_tab(hellos(4) + exercise_of(7))
+  tab = tab_with(hellos(4) + exercise_of(7), on: five_lines_both_sides)
   expect tab.texts(css(".sheet h3, .empty-back b"))
     == ["Sheet 1 of 2, front", "Sheet 1 of 2, back", "Sheet 2 of 2, front", "Sheet 2 of 2, back"]
   expect tab.texts(css(".sheet header span")) == ["4 of 5 lines", "5 of 5 lines", "2 of 5 lines"]
@@ -76,12 +76,12 @@ test "an empty back names the exercise or part that's kept together, and not wha
     ("Exercise 2\n" + exercise_of(7) + exercise_of(7), "1. Say."),
     ("Name the bird.\n" + "> x\n".repeat(6), "Name the bird."),
   )
-  tab = two_sided_tab(hellos(4) + text)
+  tab = tab_with(hellos(4) + text, on: five_lines_both_sides)
   expect tab.has_text(css("#sheet-1-back"), "is left empty, to keep “{name}…” together")
 }
 
 test "an empty back's note goes when the back is needed" {
-  tab = two_sided_tab(hellos(4) + exercise_of(7))
+  tab = tab_with(hellos(4) + exercise_of(7), on: five_lines_both_sides)
   expect tab.count(css(".empty-back")) == 1
   tab.type("Handout text", hellos(6))
   expect tab.count(css(".empty-back")) == 0
@@ -95,7 +95,7 @@ test "a sheet that ends at a break says so" {
 }
 
 test "an empty back says whether a break left it empty, or an exercise did" {
-  tab = two_sided_tab(hellos(2) + "---\n" + hellos(4) + exercise_of(7))
+  tab = tab_with(hellos(2) + "---\n" + hellos(4) + exercise_of(7), on: five_lines_both_sides)
   expect tab.texts(css(".empty-back")) == [
     "Sheet 1 of 3, back is left empty, since you asked for a new sheet.",
     "Sheet 2 of 3, back is left empty, to keep “1. Say.…” together on one sheet.",

@@ -1,15 +1,15 @@
 import test_tabs { BrowserTab, becomes_true, css, role }
-import ./helpers { exercise_of, hellos }
-import ./page_helpers { filler, flip_switch, tab_with, two_sided_tab }
+import ./helpers { exercise_of, five_lines_both_sides, hellos }
+import ./page_helpers { flip_switch, tab_with }
 
 with test_tabs
 
 fn figures(tab: BrowserTab) -> List<Text> { tab.texts(css(".sum h2, .sum .sides, .sum strong")) }
 
 test "the paper is counted for the whole class" {
-  tab = tab_with(filler(25))
+  tab = tab_with(hellos(25))
   expect figures(tab) == ["1 sheet", "12 in all"]
-  tab.type("Handout text", filler(51))
+  tab.type("Handout text", hellos(51))
   tab.type("Copies", "7")
   tab.press("enter")
   expect figures(tab) == ["3 sheets", "21 in all"]
@@ -18,7 +18,7 @@ test "the paper is counted for the whole class" {
 }
 
 test "a number of copies that makes no sense is ignored" {
-  tab = tab_with(filler(26))
+  tab = tab_with(hellos(26))
   tab.type("Copies", each("0", "", "-3", "many"))
   tab.focus("Handout text")
   expect figures(tab) == ["2 sheets", "24 in all"]
@@ -26,12 +26,12 @@ test "a number of copies that makes no sense is ignored" {
 }
 
 test "each miniature shows its own sheet" {
-  tab = tab_with(filler(25) + "1. Go\nnow")
+  tab = tab_with(hellos(25) + "1. Go\nnow")
   expect tab.attribute(css(".tally nav > :last-child path"), "d") == "M0 0H7M2 1H5"
 }
 
 test "the chosen cells and lines reshape the sheets, and are remembered" {
-  tab = tab_with(filler(4) + "The crow flew over the fields")
+  tab = tab_with(hellos(4) + "The crow flew over the fields")
   tab.click("40 cells × 25 lines")
   tab.type("Cells in a line", "20")
   tab.type("Lines on a sheet", "5")
@@ -41,17 +41,17 @@ test "the chosen cells and lines reshape the sheets, and are remembered" {
 }
 
 test "numbering takes a line from each sheet, whatever its size" {
-  tab = tab_with(filler(27))
+  tab = tab_with(hellos(27))
   tab.click("40 cells × 25 lines")
   tab.click("Number each sheet on its last line")
   tab.click("A4")
   expect tab.is_visible("30 cells × 27 lines")
-  expect tab.texts(css("#sheet-2 .print")) == ["line", "2"]
+  expect tab.texts(css("#sheet-2 .print")) == ["Hello", "2"]
   expect tab.texts(css("#sheet-2 .line-number")) == ["1", "27"]
 }
 
 test "a sheet's number isn't counted as a line to spare" {
-  tab = tab_with(filler(20))
+  tab = tab_with(hellos(20))
   tab.click("40 cells × 25 lines")
   tab.click("Number each sheet on its last line")
   expect tab.texts(css(".sheet header span, .spare")) == ["20 of 24 lines", "4 lines to spare"]
@@ -59,7 +59,7 @@ test "a sheet's number isn't counted as a line to spare" {
 }
 
 test "on both sides, the tally gives sheets and sides, and each copy begins on a fresh sheet" {
-  tab = two_sided_tab(hellos(10))
+  tab = tab_with(hellos(10), on: five_lines_both_sides)
   expect figures(tab) == ["1 sheet", "(2 sides)", "12 in all"]
   tab.type("Handout text", hellos(1))
   expect figures(tab) == ["1 sheet", "(1 side)", "12 in all"]
@@ -91,7 +91,7 @@ test "older settings keep their values with the switch off, and then it's rememb
 }
 
 test "the miniatures pair each front with its back" {
-  tab = two_sided_tab(hellos(4) + exercise_of(7) + "\n" + hellos(4))
+  tab = tab_with(hellos(4) + exercise_of(7) + "\n" + hellos(4), on: five_lines_both_sides)
   expect [1, 2, 3].map(sheet => tab.count(css(".pair:nth-child({sheet}) button"))) == [2, 2, 1]
   expect tab.attribute(css(".pair .unused"), "aria-label") == "Go to sheet 1, back"
   expect tab.attribute(css(".pair .unused path"), "d") == ""
@@ -101,7 +101,7 @@ test "the miniatures pair each front with its back" {
 
 test "both sides fit on a phone, and a miniature leads to its own side" {
   set_time_limit(120s)
-  tab = two_sided_tab(hellos(4) + exercise_of(7) + "\n" + hellos(100))
+  tab = tab_with(hellos(4) + exercise_of(7) + "\n" + hellos(100), on: five_lines_both_sides)
   tab.resize(each(320, 360), 740)
   expect not tab.overflows_horizontally(css(".scroller"))
   tab.click(role(:tab, "Braille"))
@@ -113,7 +113,7 @@ test "both sides fit on a phone, and a miniature leads to its own side" {
 }
 
 test "the tally counts the sheets that a break asks for" {
-  tab = two_sided_tab(hellos(2) + "---\nHello")
+  tab = tab_with(hellos(2) + "---\nHello", on: five_lines_both_sides)
   expect figures(tab) == ["2 sheets", "(2 sides)", "24 in all"]
   expect tab.attribute(css(".pair .unused"), "aria-label") == "Go to sheet 1, back"
   flip_switch(tab)

@@ -1,7 +1,8 @@
 // The browser's own undo, after the page has changed the text.
 import random
 import test_tabs { BrowserTab, css, becomes_true, open_tab, role, wait }
-import ./page_helpers { filler, tab_with }
+import ./helpers { hellos }
+import ./page_helpers { tab_with }
 import ./sample { sample }
 
 with test_tabs
@@ -70,18 +71,18 @@ test "Ctrl+Z takes back the page's Undo, and a change to several lines in one st
 
 test "a replacement leaves the text where it's scrolled to, and doesn't take the focus" {
   set_time_limit(120s)
-  tab = tab_with(filler(80) + "₹5")
+  tab = tab_with(hellos(80) + "₹5")
   tab.reload()
   top = tab.bounding_box(css("#typed-0")).y
   tab.click("Use “Rs”")
-  expect tab.value(field) == filler(80) + "Rs 5" and not tab.is_focused(field)
+  expect tab.value(field) == hellos(80) + "Rs 5" and not tab.is_focused(field)
   expect tab.bounding_box(css("#typed-0")).y == top
 }
 
 test "a replacement that spans over 200 lines ends the undo, but later typing has its own" {
   set_time_limit(120s)
   between = each(198, 199)
-  (typed, mended) = ("₹5\n{filler(between)}₹6", "Rs 5\n{filler(between)}Rs 6")
+  (typed, mended) = ("₹5\n{hellos(between)}₹6", "Rs 5\n{hellos(between)}Rs 6")
   tab = tab_with(typed)
   tab.click("Use “Rs”")
   tab.press_in(field, "x")
