@@ -1,6 +1,7 @@
 import ./cells { Cell, as_unicode, no_dots }
 import ./layout { Layout }
-import ./paper { Paper }
+import ./output { handout_text }
+import ./paper { Height, Paper }
 
 // Paper of 40 cells, whose sides soon fill.
 pub const five_lines = Paper { height: 5 }
@@ -34,4 +35,14 @@ pub fn expect_together_if_they_fit(laid_out: Layout, from: Int, to: Int) {
   })
 
   expect rows_on_each.sum() > room or rows_on_each.count(rows => rows > 0) == 1
+}
+
+const spaces = ascii_set(" ")
+
+// The empty cells before each copied line, with a "|" where a sheet ends. A slash ends a typed
+// line.
+pub fn indents(typed: Str, height: Height = 25) -> Text {
+  braille = handout_text(Layout(typed.replace(" / ", "\n"), Paper { height }), :ascii)
+  sheets = braille.split('\u{c}').list()
+  sheets.map(sheet => sheet.lines().map(line => "{line.skip(0, spaces)}").join(" ")).join(" | ")
 }

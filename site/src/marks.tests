@@ -1,12 +1,58 @@
-// Makes up handouts with marks anywhere, among labels of every sort, and checks what a pupil gets
-// against the rules in README.md.
+// What a pupil gets from lines that are marked with ">".
 import random
 import ./braille { translate }
-import ./helpers { dots, expect_together_if_they_fit }
+import ./cells { no_dots }
+import ./helpers { dots, expect_together_if_they_fit, indents }
 import ./layout { Layout }
 import ./outline { Kind, read_outline }
+import ./output { handout_text }
 import ./paper { Paper }
 
+test "a question keeps statements that are marked as inside it" {
+  typed = "Name / Class / 1. Which is true? / > I. Crows fly. / > II. Foxes fly."
+    + " / (a) only I / (b) both / 2. Why?"
+  expect indents(typed, height: 5) == "2 2 | 0 2 2 2 2 | 0"
+}
+
+test "a question with no label keeps the options that are marked as inside it" {
+  typed = "Name / Class / Date / Name the bird. / > (a) crow / > (b) hen"
+  expect indents(typed, height: 5) == "2 2 2 | 0 2 2"
+}
+
+test "an exercise keeps marked lines across an empty line" {
+  typed = "Name / Class / 1. Fill in. /  / > crow fox hen / > The ___ flew. / > The ___ ran."
+    + " / 2. Why?"
+  expect indents(typed, height: 5) == "2 2 | 0 2 2 2 0"
+}
+
+test "a marked line's label has no say" {
+  expect indents("1. Who? (A) crow (B) fox / > (C) hen (D) owl / 2. Why? / a. x / >(a) y / b. x")
+    == "0 2 0 2 4 2"
+}
+
+test "a marked line goes inside the nearest with fewer marks, unless that's a heading" {
+  typed = "1. x / >> y / >> z / > > > w / > v / # Signs / > 3 > 2"
+  expect indents(typed) == "0 2 2 4 2 17 2"
+  braille = handout_text(Layout(typed.replace(" / ", "\n"), Paper {}), :unicode)
+  expect braille.lines().last() == "  ⠼⠉ ⠈⠜ ⠼⠃".replace(" ", "{no_dots}")
+}
+
+test "a line keeps its marked lines, even if its exercise is too long for a sheet" {
+  typed = "Name / Class / Date / 1. Which? / > I. x / > II. x / (a) x / (b) x / (c) x"
+  expect indents(typed, height: 5) == "2 2 2 | 0 2 2 2 2 | 2"
+  typed_on_one_line =
+    "Name / Class / Date / 1. (a) Who? / > (i) x / > (ii) x / (b) x / (c) x / (d) x"
+  expect indents(typed_on_one_line, height: 5) == "2 2 2 | 0 2 2 2 2 | 2"
+}
+
+// The "(i)" is deeper than the marked line before it, but it's a part of "(a)".
+test "a marked line takes in no unmarked one" {
+  typed = "1. (a) Who? / > x / > x / > x / (i) x / (ii) x / (iii) x"
+  expect indents(typed, height: 5) == "0 2 2 2 4 | 4 4"
+}
+
+// The rest make up handouts with marks anywhere, among labels of every sort, and check them against
+// the rules in README.md.
 const wordings: List<Text> = [
   "", "", "Who?", "crow fox hen", "Exercise 1", "I. x", "A. x", "B. x", "Q1", "1. x", "1. (a) x",
   "1. (a) (i) x", "(a) x", "(h) x", "(i) x", "(1) x", "(A) x (B) x", "(C) x", "- x", "A. M. K. Rao",
