@@ -1,8 +1,10 @@
+import random
 import ./helpers {
   dots, exercise_of, five_lines, five_lines_both_sides, hellos, long_heading, sides,
 }
 import ./layout { Layout }
 import ./output { handout_text }
+import ./sides_model { Height, expect_nothing_split, made_up, right_sides, right_starts }
 import ./trims { find_savings }
 
 // The number at the foot of a side.
@@ -124,4 +126,84 @@ test "a break still waits if what follows it isn't number 1, or is marked" {
   expect sides("Q1. Say.\n---\n{each("(i) x", "11. x", "(a) 1. x", "> 1. x")}\nQ2. Write.")
     == [2, 1]
   expect sides("Q1. Say.\n---\n> x\n1. x\nQ2. Write.") == [3, 1]
+}
+
+// Puts breaks anywhere among the typed lines.
+fn with_breaks(text: Str, seed: Int) -> Text {
+  var dice = random.new(seed), broken = ""
+  for line in text.split('\n') {
+    while dice.below(10) == 0 { broken.add("---\n") }
+    broken.add("{line}\n")
+  }
+
+  broken
+}
+
+test "with breaks anywhere, the sides are the model's, and still split nothing" (
+  seed: u16,
+  height: Height,
+  is_numbered: Bool,
+  is_two_sided: Bool,
+) {
+  set_time_limit(120s)
+  paper = Paper { width: 20, height, is_numbered, is_two_sided }
+  text = with_breaks(made_up(seed, paper.room()), seed)
+  laid_out = Layout(text, paper)
+  starts = right_starts(text, laid_out)
+  expect laid_out.asked_starts == starts
+  expect laid_out.sides == right_sides(laid_out, starts: starts)
+  expect_nothing_split(laid_out)
+
+  // Any other empty back has an exercise to name.
+  for back in laid_out.sides.filter(side => side.is_empty() and not starts.has(side.to)) {
+    expect laid_out.kept_after(back).kind is :exercise(_)
+  }
+}
+
+// What a handout can begin with, and be sure of a fresh sheet after a break.
+const fresh_starts: List<Text> = [
+  "# Answers", "Hello", "1. x", "1) x", "(1) x", "01. x", "1. (a) x", "Q1", "Ques-1", "Exercise 1",
+]
+
+test "handouts that are joined by a break give the braille that they gave apart" (
+  seeds: (u16, u16),
+  height: Height,
+  is_two_sided: Bool,
+) {
+  set_time_limit(120s)
+  paper = Paper { width: 20, height, is_two_sided }
+  first = made_up(seeds.0, height) + "# The end of all this story\n".repeat(seeds.0 % 4)
+  second = "{fresh_starts[seeds.1 % fresh_starts.size]}\n" + made_up(seeds.1, height)
+  (before, after) =
+    (handout_text(Layout(first, paper), :ascii), handout_text(Layout(second, paper), :ascii))
+  ends_on_front = is_two_sided and before.bytes.count(byte => byte == '\u{c}') % 2 == 0
+  between = if ends_on_front { "\u{c}\r\n\u{c}" } else { "\u{c}" }
+  expect handout_text(Layout("{first}---\n{second}", paper), :ascii) == before + between + after
+}
+
+test "a break where a sheet begins anyway changes nothing" (
+  seed: u16,
+  height: Height,
+  is_two_sided: Bool,
+) {
+  set_time_limit(120s)
+  paper = Paper { width: 20, height, is_two_sided }
+  text = made_up(seed, height)
+  laid_out = Layout(text, paper)
+  for index in 0..laid_out.sides.size by paper.sides_per_sheet() {
+    row = laid_out.rows[laid_out.sides[index].from]
+    if row.is_run_over { continue }
+
+    // On both sides, a heading may have moved towards an exercise that then left it behind. With a
+    // break it stays where it is, which the test above checks.
+    if is_two_sided and laid_out.rows.last_where(it => it.line < row.line)?.kind == :heading {
+      continue
+    }
+
+    // A break would turn a question 1 into a new exercise, which the test above checks too.
+    var lines = text.lines().map(line => "{line}")
+    if row.kind.depth() > 0 and lines[row.line].starts_with("1.") { continue }
+    lines.insert(row.line, "---")
+    expect Layout(lines.join("\n"), paper).sides == laid_out.sides
+  }
 }
