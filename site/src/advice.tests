@@ -57,6 +57,16 @@ test "a replacement is made everywhere, and can be undone" {
   expect tab.value("Handout text") == "₹5 and ₹6"
 }
 
+test "each flag's button says what it would type, and pressing them all leaves no flag" {
+  set_time_limit(120s)
+  tab = tab_with("2¼ kg ▪ ₨5 for Ravi´s po\u{200b}t")
+  offers: List<Text> = ["Use “1/4”", "Use “•”", "Use “Rs”", "Use “'”", "Remove"]
+  expect tab.texts(css(".flags button:not([aria-label])")) == offers
+  for offer in offers { tab.click(offer) }
+  expect tab.value("Handout text") == "2 1/4 kg • Rs 5 for Ravi's pot"
+  expect tab.count(css(".flags")) == 0
+}
+
 test "Rs keeps each price as it was" {
   tab = tab_with("₹.50 or ₹50 or ₹0.50")
   tab.click("Use “Rs”")

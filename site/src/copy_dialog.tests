@@ -1,5 +1,5 @@
 import test_tabs { css, role }
-import ./helpers { exercise_of, five_lines_both_sides, hellos }
+import ./helpers { exercise_of, five_lines_both_sides, hellos, long_heading }
 import ./page_helpers { flip_switch, tab_with }
 
 with test_tabs
@@ -26,6 +26,14 @@ test "the embosser's file has every sheet, and is named after the handout" {
   [file] = tab.downloads() else panic("one file is downloaded")
   expect file.name == "Hello.brf"
   expect file.body.utf8() == "  ,HELLO\r\n".repeat(25) + "\u{c}  END\r\n"
+}
+
+test "a file's name is the first eight words of the first line that has any" {
+  tab = tab_with("---\n{long_heading}Hello")
+  tab.click("Get braille")
+  tab.click(role(:tab, "ASCII braille"))
+  tab.click("Download .brf")
+  expect tab.downloads().map(file => file.name) == ["Words that we have learned in this lesson.brf"]
 }
 
 test "unsupported characters can't be copied unnoticed" {

@@ -1,4 +1,4 @@
-import ./helpers { dots, expect_together_if_they_fit }
+import ./helpers { dots, expect_together_if_they_fit, hellos }
 
 const small = Paper { width: 20, height: 5 }
 
@@ -21,6 +21,19 @@ test "a sheet's number takes its last line, on the right" {
   margin = " ".repeat(18)
   expect sheets("a\nb\nc\nd\ne", paper: Paper { ..small, is_numbered: true })
     == [["  ⠁", "  ⠃", "  ⠉", "  ⠙", "{margin}⠼⠁"], ["  ⠑", "", "", "", "{margin}⠼⠃"]]
+}
+
+test "a number of two digits ends in the last cell too" {
+  embossed = sheets(hellos(38), paper: Paper { ..small, is_numbered: true })
+  expect embossed.size == 10
+  expect embossed[9] == ["  ⠠⠓⠑⠇⠇⠕", "  ⠠⠓⠑⠇⠇⠕", "", "", " ".repeat(17) + "⠼⠁⠚"]
+}
+
+test "levels stop at six cells, and the rows that run over go further in than any of them" {
+  text = "Exercise 1\nI. Do.\nA. Pick.\n1. Who?\n(a) crow\n(i) the crow that sat on a wall"
+  expect Layout(text, Paper { width: 20 }).rows
+      .map(row => row.cells.find_where(cell => cell.role != :space) else -1)
+    == [0, 2, 4, 6, 6, 6, 8, 8]
 }
 
 test "an empty handout takes no paper" { expect sheets(" \n\n").is_empty() }

@@ -1,4 +1,4 @@
-import test_tabs { BrowserTab, becomes_true, css, role }
+import test_tabs { BrowserTab, becomes_true, css, open_tab, role }
 import ./helpers { exercise_of, five_lines_both_sides, hellos }
 import ./page_helpers { flip_switch, tab_with }
 
@@ -23,6 +23,20 @@ test "a number of copies that makes no sense is ignored" {
   tab.focus("Handout text")
   expect figures(tab) == ["2 sheets", "24 in all"]
   expect tab.value("Copies") == "12"
+}
+
+test "there can be from 1 to 9,999 copies" {
+  tab = open_tab("/")
+  for copies in ["9999", "10000"] {
+    tab.type("Copies", copies)
+    tab.focus("Handout text")
+    expect figures(tab) == ["2 sheets", "19,998 in all"] and tab.value("Copies") == "9999"
+  }
+
+  tab.type("Copies", "1")
+  tab.focus("Handout text")
+  expect tab.is_visible("copy =") and figures(tab) == ["2 sheets", "2 in all"]
+  expect tab.has_text(css(".savings > p"), "to save 1 sheet in all")
 }
 
 test "each miniature shows its own sheet" {
