@@ -1,8 +1,8 @@
 // Decides where each side ends when a sheet has two. They fill as in `paging`, except that what
 // fits on a sheet moves to the next front rather than run onto another.
-import ./paging {
-  Level, Span, covers, exercise_end, is_exercise, is_tied_together, next_start, side_end,
-  side_end_before, splits_nothing, wastes_nothing, whole_end,
+import ./paging { Span, covers, next_start, side_end, side_end_before, wastes_nothing }
+import ./wholes {
+  Level, exercise_end, is_exercise, is_tied_together, longest_whole_end, splits_nothing,
 }
 
 // Whether these rows are an exercise, a part, or a line with its marked lines, and would end by the
@@ -168,7 +168,7 @@ pub fn kept_on_sheet(rows: [Level], at: Int, room: Int) -> Span? {
     if exercise_end(rows, from) - from <= room { return none }
 
     // If it's too long for a sheet as well, this is one more opening line.
-    to = whole_end(rows, from, back_end(rows, from, room) - from) else continue
+    to = sheet_whole_end(rows, from, room) else continue
     return if to - from > room and to <= back_end(rows, at, room) {
       Span { from, to }
     } else {
@@ -177,4 +177,27 @@ pub fn kept_on_sheet(rows: [Level], at: Int, room: Int) -> Span? {
   }
 
   none
+}
+
+// Whether ending a sheet before the row `end` would split an exercise or part that fits on one.
+pub fn splits_whole_on_sheet(rows: [Level], room: Int, end: Int) -> Bool {
+  proved require 0 <= end <= rows.size and room > 0
+  claim result == not can_end_sheet(rows, room, end)
+
+  for from in max(end - 2 * room, 0)..end {
+    // Filling a sheet is slow, so that's done only for what goes on past `end`.
+    if exercise_end(rows, from) <= end or rows[from].is_run_over { continue }
+    if sheet_whole_end(rows, from, room) is some(to) and to > end { return true }
+  }
+
+  false
+}
+
+// The end of the longest whole that begins at `from`, and fits on a sheet. A front may end early to
+// keep a part whole, so a sheet doesn't always hold twice `room`, and the way to tell is to fill
+// it.
+fn sheet_whole_end(rows: [Level], from: Int, room: Int) -> Int? {
+  proved require 0 <= from < rows.size and room > 0
+
+  longest_whole_end(rows, from, back_end(rows, from, room))
 }

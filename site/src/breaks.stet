@@ -1,8 +1,8 @@
 // Finds the rows where the teacher's breaks begin a sheet. A break that's inside something that
 // has to stay whole waits until that ends.
-import ./both_sides { back_end, can_end_sheet }
-import ./paging { Level, exercise_end, heading_around, splits_nothing, whole_end }
+import ./both_sides { can_end_sheet, splits_whole_on_sheet }
 import ./paper { Paper }
+import ./wholes { Level, splits_nothing, splits_whole }
 
 // Whether a sheet can begin at the row `at` without splitting anything that has to stay whole.
 pub spec fn is_free(rows: [Level], paper: Paper, at: Int) -> Bool {
@@ -53,16 +53,6 @@ fn is_held(rows: [Level], paper: Paper, at: Int) -> Bool {
   proved require 0 < at < rows.size
   claim result == not is_free(rows, paper, at)
 
-  room = paper.room()
-  if heading_around(rows, at, room) is some(heading) and heading.from < at { return true }
-  for from in max(at - room * paper.sides_per_sheet(), 0)..at {
-    if exercise_end(rows, from) <= at { continue }
-    if whole_end(rows, from, room) is some(end) and end > at { return true }
-    if not paper.is_two_sided or rows[from].is_run_over { continue }
-    if whole_end(rows, from, back_end(rows, from, room) - from) is some(end) and end > at {
-      return true
-    }
-  }
-
-  false
+  splits_whole(rows, paper.room(), at)
+    or (paper.is_two_sided and splits_whole_on_sheet(rows, paper.room(), at))
 }

@@ -4,8 +4,8 @@ import ./layout { Layout, Row, have_rows, is_row_of, keep_levels }
 import ./outline {
   Paragraph, follow_breaks, has_break_between, is_numbered_one, is_sheet_break, lines_of,
 }
-import ./paging { Level }
 import ./paper { Paper }
+import ./wholes { Level }
 
 spec fn is_below_break(rows: [Row], lines: [List<Char>], at: Int) -> Bool {
   0 < at < rows.size and has_break_between(lines, rows[at - 1].line, rows[at].line)

@@ -6,9 +6,10 @@ import ./cells { Cell }
 import ./fidelity { has_no_lookalikes, spells, typed_cells }
 import ./numbers { has_no_false_digits }
 import ./outline { Kind, Paragraph, lines_of, read_outline, words_start }
-import ./paging { Level, Span, covers, paginate, splits_nothing, wastes_nothing }
+import ./paging { Span, covers, paginate, wastes_nothing }
 import ./paper { Paper, Width }
 import ./reading_on { read_as_paragraphs }
+import ./wholes { Level, splits_nothing }
 import ./wrapping { Margins, wrap }
 
 // Deeper parts than this aren't indented further, or they'd leave little room for words.

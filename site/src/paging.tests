@@ -1,3 +1,5 @@
+import ./outline { Kind }
+
 // The rows are written as "H" for a heading, "P" for prose and a digit for a depth in an exercise.
 // The answer has a "|" where a sheet ends.
 fn paged(shape: Str, room: Int = 5) -> Text {

@@ -2,8 +2,8 @@
 import ./both_sides { back_end }
 import ./layout { Layout, Row, have_rows, is_row_of, keep_levels }
 import ./outline { Paragraph, follow_marks, is_marked_inside }
-import ./paging { is_heading, is_tied_together }
 import ./paper { Paper }
+import ./wholes { is_heading, is_tied_together }
 
 // Whether each paragraph after `first`, up to and including `last`, is marked as inside it.
 spec fn are_inside(paragraphs: [Paragraph], first: Int, last: Int) -> Bool {

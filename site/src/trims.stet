@@ -3,9 +3,9 @@
 import ./braille { translate }
 import ./layout { Layout, Row, margins_of, rows_of, sides_of }
 import ./outline { Extract, Paragraph, labels_at }
-import ./paging { Level }
 import ./paper { Width }
 import ./signs { is_space }
+import ./wholes { Level }
 import ./wrapping { Margins }
 
 // A trim is small if it takes at most this many rows, and a third of its paragraph's cells.
