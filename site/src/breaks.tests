@@ -18,7 +18,7 @@ test "what follows a break goes on a fresh sheet, however much room is left" {
 
   answers = Layout(exercise_of(3) + "---\n# Answers\nHello", Paper { height: 25 })
   expect answers.sides.map(side => side.to - side.from) == [3, 2]
-  expect answers.rows[answers.sides[1].from].kind == :heading
+  expect answers.rows[answers.sides[1].from].level.kind == :heading
 }
 
 test "a break never makes a blank sheet" {
@@ -156,7 +156,7 @@ test "with breaks anywhere, the sides are the model's, and still split nothing" 
 
   // Any other empty back has an exercise to name.
   for back in laid_out.sides.filter(side => side.is_empty() and not starts.has(side.to)) {
-    expect laid_out.kept_after(back).kind is :exercise(_)
+    expect laid_out.kept_after(back).level.kind is :exercise(_)
   }
 }
 
@@ -192,17 +192,17 @@ test "a break where a sheet begins anyway changes nothing" (
   laid_out = Layout(text, paper)
   for index in 0..laid_out.sides.size by paper.sides_per_sheet() {
     row = laid_out.rows[laid_out.sides[index].from]
-    if row.is_run_over { continue }
+    if row.level.is_run_over { continue }
 
     // On both sides, a heading may have moved towards an exercise that then left it behind. With a
     // break it stays where it is, which the test above checks.
-    if is_two_sided and laid_out.rows.last_where(it => it.line < row.line)?.kind == :heading {
+    if is_two_sided and laid_out.rows.last_where(it => it.line < row.line)?.level.kind == :heading {
       continue
     }
 
     // A break would turn a question 1 into a new exercise, which the test above checks too.
     var lines = text.lines().map(line => "{line}")
-    if row.kind.depth() > 0 and lines[row.line].starts_with("1.") { continue }
+    if row.level.kind.depth() > 0 and lines[row.line].starts_with("1.") { continue }
     lines.insert(row.line, "---")
     expect Layout(lines.join("\n"), paper).sides == laid_out.sides
   }

@@ -17,8 +17,7 @@ pub proof fn breaks_begin_sheets(text: Str, paper: Paper, at: Int, later: Int) {
   claim if Layout(text, paper) returns layout
       and is_below_break(layout.rows, lines_of(text), at)
       and at <= later < layout.rows.size
-      and (layout.rows[later].kind.depth() == 0
-        or is_free(layout.rows.map(row => row.level()), paper, later)) {
+      and (layout.rows[later].level.kind.depth() == 0 or is_free(layout.levels, paper, later)) {
     any index, side in layout.sides {
       at <= side.from <= later and (index % 2 == 0 or not paper.is_two_sided)
     }
@@ -29,19 +28,18 @@ pub proof fn breaks_begin_sheets(text: Str, paper: Paper, at: Int, later: Int) {
   if Layout(text, paper) returns layout
       and is_below_break(layout.rows, lines_of(text), at)
       and at <= later < layout.rows.size {
-    levels = layout.rows.map(row => row.level())
     row_follows_break(layout.rows, layout.paragraphs, lines_of(text), at)
-    if layout.rows[later].kind.depth() == 0 {
+    if layout.rows[later].level.kind.depth() == 0 {
       // No sheet begins inside a heading, but one has begun by its first row.
-      if layout.rows[later].is_run_over {
-        prove at < later and layout.rows[later - 1].kind.depth() == 0
+      if layout.rows[later].level.is_run_over {
+        prove at < later and layout.rows[later - 1].level.kind.depth() == 0
         breaks_begin_sheets(text, paper, at, later - 1)
       } else {
-        prove is_free(levels, paper, later)
+        prove is_free(layout.levels, paper, later)
       }
     }
 
-    if is_free(levels, paper, later) { stops_waiting(levels, paper, at, later) }
+    if is_free(layout.levels, paper, later) { stops_waiting(layout.levels, paper, at, later) }
   }
 }
 
@@ -72,7 +70,7 @@ pub proof fn only_breaks_ask(text: Str, paper: Paper) {
   }
 
   if Layout(text, paper) returns layout and not lines_of(text).any(is_sheet_break) {
-    prove every at in 1..layout.rows.size { not layout.rows[at].follows_break } by {
+    prove every at in 1..layout.rows.size { not layout.rows[at].level.follows_break } by {
       row_follows_break(layout.rows, layout.paragraphs, lines_of(text), at)
     }
 
@@ -88,7 +86,7 @@ proof fn row_follows_break(rows: [Row], paragraphs: [Paragraph], lines: [List<Ch
   }
 
   require every index in 1..rows.size { rows[index - 1].line <= rows[index].line }
-  claim rows[at].follows_break == is_below_break(rows, lines, at)
+  claim rows[at].level.follows_break == is_below_break(rows, lines, at)
 
   prove every index, row in rows {
     every earlier in 0..index { rows[earlier].line <= row.line }

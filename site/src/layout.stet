@@ -15,24 +15,16 @@ import ./wrapping { Margins, wrap }
 // Deeper parts than this aren't indented further, or they'd leave little room for words.
 const deepest_indented = 3
 
-pub data Row {
-  cells: List<Cell>,
-  line: Int,
-  kind: Kind,
-  is_tied: Bool,
-  is_run_over: Bool,
-  follows_break: Bool,
-}
-
-pub fn Row.level(self) -> Level {
-  Level { kind: @kind, is_tied: @is_tied, is_run_over: @is_run_over, follows_break: @follows_break }
-}
+// A line of braille, and the typed line that it comes from.
+pub data Row { cells: List<Cell>, line: Int, level: Level }
 
 spec fn is_sound(row: [Cell], width: Int) -> Bool {
   row.size <= width and has_no_false_digits(row) and has_no_lookalikes(row)
 }
 
 pub spec fn cells_in(rows: [Row]) -> [List<Cell>] { rows.map(row => row.cells) }
+
+pub spec fn levels_in(rows: [Row]) -> [Level] { rows.map(row => row.level) }
 
 // The cells that stand for the characters of one typed line, on whichever rows they are.
 pub spec fn cells_of_line(rows: [Row], line: Int) -> [Cell] {
@@ -64,10 +56,10 @@ pub spec fn is_row_of(rows: [Row], at: Int, paragraphs: [Paragraph], index: Int)
   is_first = at == 0 or rows[at - 1].line != row.line
   is_above_mark = index + 1 < paragraphs.size and paragraphs[index + 1].marks > 0
   paragraph.line == row.line
-    and is_at_level(row.kind, is_first, paragraph)
-    and row.is_tied == (paragraph.marks > 0 or (is_above_mark and not is_first))
-    and row.is_run_over == not is_first
-    and row.follows_break == (is_first and paragraph.follows_break)
+    and is_at_level(row.level.kind, is_first, paragraph)
+    and row.level.is_tied == (paragraph.marks > 0 or (is_above_mark and not is_first))
+    and row.level.is_run_over == not is_first
+    and row.level.follows_break == (is_first and paragraph.follows_break)
 }
 
 pub spec fn keep_levels(rows: [Row], paragraphs: [Paragraph]) -> Bool {
@@ -90,6 +82,8 @@ pub type Layout {
   pub readonly paper: Paper,
   pub readonly paragraphs: List<Paragraph>,
   pub readonly rows: List<Row>,
+  // The level of each row, which is all that decides where the sides end.
+  pub readonly levels: List<Level>,
   // The rows where a break begins a sheet.
   pub readonly asked_starts: List<Int>,
   pub readonly sides: List<Span>,
@@ -97,25 +91,21 @@ pub type Layout {
   claim every row in @rows { is_sound(row.cells, @paper.width) }
   claim read_as_paragraphs(cells_in(@rows))
   claim keep_levels(@rows, @paragraphs) and have_rows(@paragraphs, @rows)
+  claim @levels == levels_in(@rows)
   claim covers(@sides, @rows.size)
   claim every side in @sides {
     0 <= side.from <= side.to <= min(side.from + @paper.room(), @rows.size)
   }
   claim if @paper.is_two_sided {
-    keep_sheets_whole(@sides, @rows.map(row => row.level()), @paper.room(), @asked_starts)
+    keep_sheets_whole(@sides, @levels, @paper.room(), @asked_starts)
   } else {
     every side in @sides { not side.is_empty() }
   }
+  claim every side in @sides { splits_nothing(@levels, @paper.room(), side.to) }
   claim every side in @sides {
-    splits_nothing(@rows.map(row => row.level()), @paper.room(), side.to)
+    @asked_starts.has(side.to) or wastes_nothing(@levels, @paper.room(), side.from, side.to)
   }
-  claim every side in @sides {
-    @asked_starts.has(side.to)
-      or wastes_nothing(@rows.map(row => row.level()), @paper.room(), side.from, side.to)
-  }
-  claim every at: Int {
-    @asked_starts.has(at) == is_asked_start(@rows.map(row => row.level()), @paper, at)
-  }
+  claim every at: Int { @asked_starts.has(at) == is_asked_start(@levels, @paper, at) }
   claim every at in @asked_starts {
     any index, side in @sides {
       side.from == at and (index % 2 == 0 or not @paper.is_two_sided)
@@ -154,13 +144,15 @@ pub fn Layout.new(text: Str, paper: Paper) -> Layout {
     rows.append(added)
   }
 
-  levels = rows.map(row => row.level())
+  levels = rows.map(row => row.level)
   asked_starts = find_asked_starts(levels, paper)
-  Layout { paper, paragraphs, rows, asked_starts, sides: sides_of(levels, paper) }
+  sides = sides_of(levels, paper, asked_starts)
+  Layout { paper, paragraphs, rows, levels, asked_starts, sides }
 }
 
-pub fn sides_of(rows: [Level], paper: Paper) -> List<Span> {
-  spec asked = find_asked_starts(rows, paper)
+// `asked` has the rows where a break begins a sheet.
+pub fn sides_of(rows: [Level], paper: Paper, asked: [Int]) -> List<Span> {
+  proved require asked.is_sorted() and (every at in asked { is_asked_start(rows, paper, at) })
   claim covers(result, rows.size)
   claim every side in result {
     0 <= side.from <= side.to <= min(side.from + paper.room(), rows.size)
@@ -180,11 +172,10 @@ pub fn sides_of(rows: [Level], paper: Paper) -> List<Span> {
     }
   }
 
-  (room, starts) = (paper.room(), find_asked_starts(rows, paper))
   if paper.is_two_sided {
-    paginate_both_sides(rows, room, starts)
+    paginate_both_sides(rows, paper.room(), asked)
   } else {
-    paginate(rows, room, starts: starts)
+    paginate(rows, paper.room(), starts: asked)
   }
 }
 
@@ -213,11 +204,14 @@ pub fn rows_of(
   claim every row in result { is_sound(row.cells, width) }
   claim read_as_paragraphs(cells_in(result))
   claim every row in result { row.line == paragraph.line }
-  claim every at, row in result { is_at_level(row.kind, at == 0, paragraph) }
-  claim every at, row in result { row.is_run_over == (at > 0) }
-  claim every at, row in result { row.follows_break == (at == 0 and paragraph.follows_break) }
+  claim every at, row in result { is_at_level(row.level.kind, at == 0, paragraph) }
+  claim every at, row in result { row.level.is_run_over == (at > 0) }
   claim every at, row in result {
-    row.is_tied == (paragraph.marks > 0 or (is_above_mark and at > 0))
+    row.level.follows_break == (at == 0 and paragraph.follows_break)
+  }
+
+  claim every at, row in result {
+    row.level.is_tied == (paragraph.marks > 0 or (is_above_mark and at > 0))
   }
 
   claim if paragraph.start == words_start(paragraph.chars)
@@ -246,14 +240,8 @@ pub fn rows_of(
     kind = if rows.is_empty() { paragraph.kind } else { paragraph.kind.deeper() }
     is_tied = paragraph.marks > 0 or (is_above_mark and not rows.is_empty())
     follows_break = paragraph.follows_break and at == 0
-    rows.push(Row {
-      cells,
-      line: paragraph.line,
-      kind,
-      is_tied,
-      is_run_over: at > 0,
-      follows_break,
-    })
+    level = Level { kind, is_tied, is_run_over: at > 0, follows_break }
+    rows.push(Row { cells, line: paragraph.line, level })
   }
 
   rows
@@ -283,7 +271,7 @@ pub fn Layout.is_break_waiting(self, line: Int) -> Bool {
 // The first row of the exercise or part that an empty back keeps together, if no break left it
 // empty. Headings and opening lines may come between the two.
 pub fn Layout.kept_after(self, back: Span) -> read Row {
-  kept = kept_on_sheet(@rows.map(row => row.level()), back.to, @paper.room())
+  kept = kept_on_sheet(@levels, back.to, @paper.room())
     else panic("a back is left empty only by a break, or for what has to share a sheet")
   @rows[kept.from]
 }

@@ -75,8 +75,8 @@ test "those handouts leave backs empty for headings, exercises, parts and marked
   }
 
   for kind in [Kind.heading, :exercise(0), :exercise(1), :exercise(2)] {
-    expect moved.any(row => row.kind == kind)
+    expect moved.any(row => row.level.kind == kind)
   }
 
-  expect moved.any(row => row.is_tied)
+  expect moved.any(row => row.level.is_tied)
 }

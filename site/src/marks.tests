@@ -113,7 +113,7 @@ test "marks set the levels of their own lines, and change no others" (seed: u16)
   rows = lay_out(lines, Paper {}).rows
   for at, kind in right_kinds(lines) {
     typed = lines[..at + 1].map(line => line.typed).join(" / ")
-    expect (typed, rows.first_where(row => row.line == at)?.kind) == (typed, kind)
+    expect (typed, rows.first_where(row => row.line == at)?.level.kind) == (typed, kind)
   }
 }
 

@@ -116,7 +116,7 @@ fn spare_note(layout: Layout, next: Int, spare: Int) -> Text {
   row = layout.rows.get(next) else return "{lines} to spare"
   if layout.asked_starts.has(next) { return "{lines} left empty, since you asked for a new sheet" }
   opening = opening_of(row)
-  if row.kind == :heading and not is_moved_alone(layout, next, spare) {
+  if row.level.kind == :heading and not is_moved_alone(layout, next, spare) {
     "{lines} left empty, to keep “{opening}” with what follows"
   } else {
     "{lines} left empty, to keep “{opening}…” together"
@@ -128,5 +128,6 @@ fn spare_note(layout: Layout, next: Int, spare: Int) -> Text {
 fn is_moved_alone(layout: Layout, first: Int, spare: Int) -> Bool {
   side = layout.sides.last_where(span => span.from == first) else panic("a side begins there")
   rows = layout.rows[side.from..side.to]
-  rows.all(row => row.kind == :heading) and rows.count(row => row.line == rows[0].line) > spare
+  rows.all(row => row.level.kind == :heading)
+    and rows.count(row => row.line == rows[0].line) > spare
 }

@@ -62,7 +62,7 @@ pub fn wholes_at(layout: Layout, at: Int) -> List<Span> {
 
 // How these rows would be broken if they were a handout of their own, on one side of the paper.
 pub fn alone(layout: Layout, from: Int, to: Int) -> List<Span> {
-  paginate(layout.rows[from..to].map(row => row.level()), layout.paper.room())
+  paginate(layout.levels[from..to], layout.paper.room())
     .map(side => Span { from: from + side.from, to: from + side.to })
 }
 

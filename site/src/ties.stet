@@ -1,6 +1,6 @@
 // Joins the claims about marks, headings, rows and sides into promises about what was typed.
 import ./both_sides { back_end }
-import ./layout { Layout, Row, have_rows, is_row_of, keep_levels }
+import ./layout { Layout, Row, have_rows, is_row_of, keep_levels, levels_in }
 import ./outline { Paragraph, follow_marks, is_marked_inside }
 import ./paper { Paper }
 import ./wholes { is_heading, is_tied_together }
@@ -47,8 +47,7 @@ pub proof fn marked_lines_are_never_split(
     every index, side in layout.sides {
       ends_sheet = paper.is_two_sided and index % 2 == 1
       if to - from <= paper.room()
-          or (ends_sheet
-            and to <= back_end(layout.rows.map(row => row.level()), from, paper.room())) {
+          or (ends_sheet and to <= back_end(layout.levels, from, paper.room())) {
         not (from < side.to < to)
       }
     }
@@ -81,7 +80,7 @@ pub proof fn headings_are_never_split(text: Str, paper: Paper, at: Int, from: In
       and layout.paragraphs.get(at) is some(heading)
       and heading.kind == :heading
       and are_rows_of(layout.rows, from, to, heading.line, heading.line) {
-    prove is_heading(layout.rows.map(row => row.level()), from, to)
+    prove is_heading(layout.levels, from, to)
   }
 }
 
@@ -101,7 +100,7 @@ proof fn rows_are_tied(
   require every at in 1..rows.size { rows[at - 1].line <= rows[at].line }
   require are_all_inside(paragraphs, first, last)
   require are_rows_of(rows, from, to, paragraphs[first].line, paragraphs[last].line)
-  claim is_tied_together(rows.map(row => row.level()), from, to) and not rows[from].is_run_over
+  claim is_tied_together(levels_in(rows), from, to) and not rows[from].level.is_run_over
 
   prove every at, row in rows {
     every earlier in 0..at { rows[earlier].line <= row.line }
@@ -117,7 +116,7 @@ proof fn rows_are_tied(
   prove rows[from].line == paragraphs[first].line
   prove is_row_of(rows, from, paragraphs, first)
   prove every at in from + 1..to {
-    rows[at].is_tied and rows[at].kind.depth() > rows[from].kind.depth()
+    rows[at].level.is_tied and rows[at].level.kind.depth() > rows[from].level.kind.depth()
   }
 
   // The next row begins a line that's either unmarked or no deeper, so the tie ends there.

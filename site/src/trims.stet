@@ -1,6 +1,7 @@
 // Looks for small trims that would save a sheet. Since exercises move whole, saving a line doesn't
 // always save paper, so each idea is tried by breaking the handout into sheets again.
 import ./braille { translate }
+import ./breaks { find_asked_starts }
 import ./layout { Layout, Row, margins_of, rows_of, sides_of }
 import ./outline { Extract, Paragraph, labels_at }
 import ./paper { Width }
@@ -55,10 +56,11 @@ fn saving_from(layout: Layout, trims: [Trim]) -> Saving? {
   var levels = List<Level>()
   for rows in layout.rows.chunks_by(row => row.line) {
     kept = rows.size - (rows_cut.get(rows[0].line) else 0)
-    for row in rows[..kept] { levels.push(row.level()) }
+    for row in rows[..kept] { levels.push(row.level) }
   }
 
-  sheets = layout.paper.sheets_for(sides_of(levels, layout.paper).size)
+  sides = sides_of(levels, layout.paper, find_asked_starts(levels, layout.paper))
+  sheets = layout.paper.sheets_for(sides.size)
   if sheets < layout.sheet_count() { Saving { trims, sheets } } else { none }
 }
 

@@ -212,7 +212,7 @@ fn expect_right_levels(items: [Item]) {
   for line, item in items {
     first = rows.first_where(row => row.line == line)
     labels = items[..line + 1].last_items(16).map(earlier => earlier.label).join(" / ")
-    expect (labels, first?.kind) == (labels, item.kind)
+    expect (labels, first?.level.kind) == (labels, item.kind)
     if item.kind is some(:exercise(level)) {
       expect first?.cells.find_where(cell => cell.role != :space) == min(2 * level, 6)
     }
