@@ -75,6 +75,13 @@ pub fn splits_whole(rows: [Level], room: Int, end: Int) -> Bool {
 // as a whole by itself.
 pub fn longest_whole_end(rows: [Level], from: Int, limit: Int) -> Int? {
   proved require 0 <= from < rows.size and from < limit
+  claim if result is some(end) {
+    end <= limit and (is_whole(rows, from, end) or (rows[from].kind == :prose and end == from + 1))
+  }
+
+  claim every to in from + 2..=limit {
+    if is_whole(rows, from, to) { result is some(end) and to <= end }
+  }
 
   if continues_heading(rows[from]) { return none }
   end = if rows[from].kind == :heading { heading_end(rows, from) } else { exercise_end(rows, from) }
