@@ -6,6 +6,7 @@ import ./cursor
 import ./desk
 import ./flags { Flag }
 import ./outline { Extract }
+import ./replacements
 import ./settings
 import ./shelf { Handout }
 import ./text_field { rewrite }
@@ -29,7 +30,7 @@ view Flags() {
     restart if running
 
     before = copy desk.text
-    @mended = Handout { id: desk.open_id, text: flag.mend(before) }
+    @mended = Handout { id: desk.open_id, text: replacements.mend(before, flag) }
     rewrite(@mended.text)
     if await toasts.show_with_button("Replaced {flag.name()}", "Undo") { rewrite(before) }
   }
@@ -62,7 +63,7 @@ view FlagItem(flag: Flag, on.mend) {
       <mark>{flag.name()}</mark>
       if flag.places.size > 1 { " {flag.places.size} times" }
     </p>
-    if flag.replacement() is some(plain) {
+    if replacements.replacement_for(flag) is some(plain) {
       <button class="small" on.click={on.mend()}>
         if plain.is_blank() { "Remove" } else { "Use “{plain.trim()}”" }
       </button>

@@ -1,8 +1,8 @@
-// Finds the characters that have no braille sign here, and what could be typed in their place.
+// Finds the characters that have no braille sign here.
 import unicode
 import ./cells { text_of }
 import ./outline { Extract, lines_of }
-import ./signs { is_letter, is_space, is_supported }
+import ./signs { is_supported }
 
 // Unsupported characters that stand together, such as a word in Hindi, and each place where they
 // do.
@@ -137,92 +137,11 @@ pub fn Flag.name(self) -> Text {
   "hidden " + @text.chars.list().map(char => "U+{Int(char).hex(4).upper_ascii()}").join(" ")
 }
 
-// Supported text that says the same, if there is any. It's empty if they can simply be removed.
-pub fn Flag.replacement(self) -> Text? {
-  // An accent on a digit can be part of the number, as the dot of a recurring decimal is.
-  if @follows_digit and @text.chars.any(is_accent) { return none }
-
-  var plain = ""
-  for char in @text.chars { plain.add(try plain_form(char)) }
-  plain
+fn is_hidden(char: Char) -> Bool {
+  unicode.is_default_ignorable(char) or is_control_or_odd_space(char)
 }
 
-// `text` is what this flag was found in. Its characters may be in a longer run too, which stays.
-pub fn Flag.mend(self, text: Str) -> Text {
-  if @replacement() is none { return text }
-  var lines = lines_of(text)
-  for place in reverse @places {
-    for column in reverse place.from..place.to { mend_at(edit lines[place.line], column) }
-  }
-
-  lines.map(chars => text_of(chars)).join("\n")
-}
-
-// Replaces one character, with whatever spaces leave the numbers around it as they were.
-fn mend_at(edit line: List<Char>, column: Int) {
-  char = line.remove(column)
-  var plain = plain_form(char) else panic("each character of a replacement has a plain form")
-  before = line[..column].filter(other => not vanishes(other)).last_items(2)
-  is_fraction = char is '½' | '¼' | '¾'
-
-  // "Rs .50" would be half a rupee.
-  if char is '₹' | '₨' and begins_with_point(line[column..]) { plain = plain.trim() }
-  if is_fraction and can_touch_fraction(before) { plain = plain.trim() }
-
-  // "1/25" would be one number, and so would "4.5".
-  could_join = is_fraction or (char == '।' and not is_letter(before.last() else ' '))
-  if could_join and digit_after_stops(line[column..]) is some(at) { line.insert(column + at, ' ') }
-
-  line = line[..column] + plain.chars.list() + line[column..]
-}
-
-// Whether these would begin with a decimal point, if a space came before them.
-fn begins_with_point(chars: [Char]) -> Bool {
-  chars.filter(char => not vanishes(char) and not is_quote(char)) is ['.', '0'..='9', ..]
-}
-
-fn is_quote(char: Char) -> Bool { char is '"' | '\'' | '“' | '‘' | '`' | '´' }
-
-// A fraction that begins a word needs no space, and one would part it from its minus sign.
-fn can_touch_fraction(before: [Char]) -> Bool {
-  last = before.last() else return true
-  is_space(last) or (last is '-' | '−' | '–' and before is not ['0'..='9', _])
-}
-
-// A number in braille carries on through stops and commas.
-fn digit_after_stops(chars: [Char]) -> Int? {
-  at = try chars.find_where(char => not vanishes(char) and char is not '.' | ',' | '…')
-  if chars[at].is_digit() { at } else { none }
-}
-
-// Such a character's replacement is nothing, so it can't be relied on to keep two others apart.
-fn vanishes(char: Char) -> Bool { unicode.is_default_ignorable(char) or is_accent(char) }
-
-fn is_hidden(char: Char) -> Bool { unicode.is_default_ignorable(char) or is_break(char) }
-
-fn is_break(char: Char) -> Bool {
+pub fn is_control_or_odd_space(char: Char) -> Bool {
   is_control = char < ' ' or char is '\u{7f}'..='\u{9f}'
   is_control or char is '\u{1680}' | '\u{2028}' | '\u{2029}' | '\u{205f}' | '\u{3000}'
-}
-
-fn is_accent(char: Char) -> Bool { char is '\u{300}'..='\u{333}' }
-
-fn plain_form(char: Char) -> Text? {
-  if is_break(char) { return " " }
-  if vanishes(char) { return "" }
-  if written_out(char) is some(words) { return words }
-  base = unicode.nfd("{char}").chars.list()[0]
-  if is_letter(base) { "{base}" } else { none }
-}
-
-// A fraction begins with a space, or "1½" would turn into "11/2".
-table written_out(char: Char) -> Str? {
-  '₹' or '₨' => "Rs "
-  '½'        => " 1/2"
-  '¼'        => " 1/4"
-  '¾'        => " 3/4"
-  '`' or '´' => "'"
-  '।'        => "."
-  '●' or '▪' => "•"
-  else       => none
 }
