@@ -5,12 +5,12 @@ import ./cells { text_of }
 import ./cursor
 import ./desk
 import ./flags { Flag }
-import ./outline { Extract }
 import ./replacements
 import ./settings
 import ./shelf { Handout }
 import ./text_field { rewrite }
 import ./trims { Saving, Trim }
+import ./typed_text { Extract }
 
 pub view Advice() {
   <div class="advice">

@@ -1,8 +1,8 @@
 // The editor's caret, which the sheets follow, and which other parts of the page can move.
 import browser
 import ./desk
-import ./outline { Extract }
 import ./places { Place, place_after, row_at, text_before }
+import ./typed_text { Extract }
 
 pub table Half | title: Str {
   text         | "Text"

@@ -1,8 +1,8 @@
 // Finds the characters that have no braille sign here.
 import unicode
 import ./cells { text_of }
-import ./outline { Extract, lines_of }
 import ./signs { is_supported }
+import ./typed_text { Extract, lines_of }
 
 // Unsupported characters that stand together, such as a word in Hindi, and each place where they
 // do.

@@ -1,10 +1,10 @@
 // Joins the claims about breaks, rows and sides into promises about what was typed.
 import ./breaks { is_asked_start, is_free }
 import ./layout { Layout, Row, have_rows, is_row_of, keep_levels }
-import ./outline {
-  Paragraph, follow_breaks, has_break_between, is_numbered_one, is_sheet_break, lines_of,
-}
+import ./outline { Paragraph, follow_breaks, has_break_between, is_numbered_one }
 import ./paper { Paper }
+import ./syntax { is_sheet_break }
+import ./typed_text { lines_of }
 import ./wholes { Level }
 
 spec fn is_below_break(rows: [Row], lines: [List<Char>], at: Int) -> Bool {

@@ -5,10 +5,12 @@ import ./breaks { find_asked_starts, is_asked_start }
 import ./cells { Cell }
 import ./fidelity { has_no_lookalikes, spells, typed_cells }
 import ./numbers { has_no_false_digits }
-import ./outline { Kind, Paragraph, lines_of, read_outline, words_start }
+import ./outline { Kind, Paragraph, read_outline }
 import ./paging { Span, covers, paginate, wastes_nothing }
 import ./paper { Paper, Width }
 import ./reading_on { read_as_paragraphs }
+import ./syntax { words_start }
+import ./typed_text { lines_of }
 import ./wholes { Level, splits_nothing }
 import ./wrapping { Margins, wrap }
 

@@ -1,9 +1,11 @@
 // Cuts the typed text into pieces, so that the editor can mark some of them.
 import ./flags { Flag }
 import ./layout { Layout }
-import ./outline { Extract, Kind, is_sheet_break, lines_of }
+import ./outline { Kind }
 import ./paper { Side }
+import ./syntax { is_sheet_break }
 import ./trims { Saving }
+import ./typed_text { Extract, lines_of }
 
 pub type Mark = unmarked | flagged | trim
 

@@ -2,6 +2,8 @@
 import ./cells { text_of }
 import ./labels { Brackets, Label, Style, labels_of }
 import ./signs { is_space }
+import ./syntax { has_heading_sign, is_sheet_break, marks_of, words_start }
+import ./typed_text { lines_of }
 
 // An exercise begins at depth 0, and takes in the deeper paragraphs that follow it. So does each of
 // its parts, from its own depth.
@@ -26,15 +28,6 @@ pub data Paragraph {
   kind: Kind,
   // Whether there's a break between this and the paragraph above.
   follows_break: Bool,
-}
-
-// Part of a typed line: the characters from the column `from` up to, but not including, `to`.
-pub data Extract { line: Int, from: Int, to: Int }
-
-pub fn lines_of(text: Str) -> List<List<Char>> {
-  claim result.map(line => line.map(char => Int(char))) == text.parts('\n').map(utf8_chars)
-
-  text.split('\n').list().map(line => line.chars.list())
 }
 
 pub spec fn are_paragraphs_of(paragraphs: [Paragraph], lines: [List<Char>]) -> Bool {
@@ -163,48 +156,6 @@ fn place_marked(edit above: List<Paragraph>, marks: Int) -> Kind {
   above[outer].kind.deeper()
 }
 
-// Whether a typed line is a break, which asks for a new sheet.
-pub fn is_sheet_break(chars: [Char]) -> Bool {
-  claim result == (any from in 0..chars.size - 2 {
-    every column, char in chars {
-      if from <= column < from + 3 { char == '-' } else { is_space(char) }
-    }
-  })
-
-  from = chars.find_where(char => not is_space(char)) else return false
-  ['-', '-', '-', ..] = chars[from..] else return false
-  chars[from + 3..].all(is_space)
-}
-
-pub fn words_start(chars: [Char]) -> Int {
-  // A break has no words. Otherwise only spaces are left out, and either marks or a heading's "#",
-  // but never both.
-  claim 0 <= result <= chars.size
-  claim if is_sheet_break(chars) {
-    result == chars.size
-  } else {
-    (every column in 0..result { is_space(chars[column]) or chars[column] == '>' })
-      or (every column in 0..result { is_space(chars[column]) or chars[column] == '#' })
-  }
-
-  if is_sheet_break(chars) { return chars.size }
-  sign = if chars.first_where(char => not is_space(char)) == '>' { '>' } else { '#' }
-  start = chars.find_where(char => not is_space(char) and char != sign) else return chars.size
-  is_number_sign = start > 0 and chars[start - 1] == '#' and chars[start].is_digit()
-  if is_number_sign { start - 1 } else { start }
-}
-
-fn marks_of(chars: [Char]) -> Size {
-  claim result
-    == chars[..chars.find_where(char => not is_space(char) and char != '>') else chars.size].count(
-      char => char == '>'
-    )
-
-  chars[..words_start(chars)].count(char => char == '>')
-}
-
-fn is_heading(chars: [Char], start: Int) -> Bool { chars[..start].has('#') }
-
 pub fn labels_at(chars: [Char], start: Int) -> List<Label> {
   labels_of(text_of(chars[start..].map(char => if is_space(char) { ' ' } else { char })))
 }
@@ -228,7 +179,7 @@ fn Nesting.place(
   claim if old @open.is_empty() { result.depth() == 0 }
   claim if follows_break and is_numbered_one(chars, start) { result.depth() == 0 }
 
-  if is_heading(chars, start) {
+  if has_heading_sign(chars, start) {
     @open.clear()
     return :heading
   }
@@ -264,7 +215,7 @@ fn Nesting.is_option(self, initial: Label, below: [List<Char>]) -> Bool {
     else return false
   start = words_start(next)
   second = labels_at(next, start).first() else return false
-  @is_under_question() and not is_heading(next, start) and is_carried_on(initial, second)
+  @is_under_question() and not has_heading_sign(next, start) and is_carried_on(initial, second)
 }
 
 fn Nesting.as_read_here(self, label: Label) -> Label {

@@ -1,7 +1,7 @@
 // Converts between places in the typed text and places on the sheets.
 import ./cells { text_of }
 import ./layout { Row }
-import ./outline { lines_of }
+import ./typed_text { lines_of }
 
 pub data Place { line: Int, column: Int }
 

@@ -4,10 +4,11 @@ import ./fidelity { is_typed, lengthens_blank, stands_for }
 import ./flags { find_flags, is_flagged }
 import ./layout { Layout, Row, cells_in, cells_of_line, spell_out }
 import ./numbers { feels_like_digit, is_read_as_digit }
-import ./outline { lines_of, words_start }
 import ./paper { Paper }
 import ./reading_on { carry_number_over, is_in_number, reads_rightly }
 import ./signs { is_space, is_supported }
+import ./syntax { words_start }
+import ./typed_text { lines_of }
 
 // Whether a pupil who has read all the rows above takes this cell for a digit.
 spec fn is_digit_to_pupil(rows: [Row], index: Int, at: Int) -> Bool {

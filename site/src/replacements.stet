@@ -2,8 +2,8 @@
 import unicode
 import ./cells { text_of }
 import ./flags { Flag, is_control_or_odd_space }
-import ./outline { lines_of }
 import ./signs { is_letter, is_space }
+import ./typed_text { lines_of }
 
 // Each sort of replacement has these spaces, unless what's beside it calls for none. Without its
 // space, "1½" would turn into "11/2".

@@ -5,8 +5,8 @@ import ./cursor
 import ./desk
 import ./drawing { cell_width, print_of, row_height }
 import ./layout { Layout, Row }
-import ./outline { Extract }
 import ./paper as papers { Side }
+import ./typed_text { Extract }
 
 pub view Sheets() {
   task follow_caret {

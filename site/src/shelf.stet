@@ -1,7 +1,7 @@
 // The handouts that are kept on this device, with the latest to be changed first.
 import json { Json }
 import ./cells { text_of }
-import ./outline { words_start }
+import ./syntax { words_start }
 
 pub data Handout { key id: Text, text: Text }
 Handout is Json

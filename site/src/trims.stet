@@ -3,9 +3,10 @@
 import ./braille { translate }
 import ./breaks { find_asked_starts }
 import ./layout { Layout, Row, margins_of, rows_of, sides_of }
-import ./outline { Extract, Paragraph, labels_at }
+import ./outline { Paragraph, labels_at }
 import ./paper { Width }
 import ./signs { is_space }
+import ./typed_text { Extract }
 import ./wholes { Level }
 import ./wrapping { Margins }
 

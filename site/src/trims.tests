@@ -1,7 +1,7 @@
 import random
 import ./cells { text_of }
-import ./outline { lines_of }
 import ./paper { Paper }
+import ./typed_text { lines_of }
 
 const small = Paper { width: 20, height: 5 }
 
