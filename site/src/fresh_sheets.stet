@@ -1,7 +1,8 @@
 // Joins the claims about breaks, rows and sides into promises about what was typed.
 import ./breaks { is_asked_start, is_free }
+import ./labels { is_numbered_one }
 import ./layout { Layout, Row, have_rows, is_row_of, keep_levels }
-import ./outline { Paragraph, follow_breaks, has_break_between, is_numbered_one }
+import ./outline { Paragraph, follow_breaks, has_break_between }
 import ./paper { Paper }
 import ./syntax { is_sheet_break }
 import ./typed_text { lines_of }

@@ -1,4 +1,6 @@
 // Recognises the labels that teachers put before exercises, such as "3.", "(b)" and "Q2".
+import ./cells { text_of }
+import ./signs { is_space }
 
 // Down to `number`, a label goes inside any that's listed before it here. The rest go inside those,
 // in an order that depends on what's typed. An `inner_number` labels a part, and a `choice` is a
@@ -16,6 +18,15 @@ pub type Style =
   | small_roman
   | bullet
   | initial
+
+// Whether this is one of the styles after `number`, whose order depends on what's typed.
+pub fn Style.is_part(self) -> Bool { Int(self) > Int(Style.number) }
+
+// Whether an exercise in the style `inner` goes inside one in this style, as "1." does inside "A.".
+pub fn Style.outranks(self, inner: Style) -> Bool { Int(self) < Int(inner) }
+
+// As "Exercise 1" and "Q1" have.
+pub fn Style.has_word(self) -> Bool { self is :exercise | :question }
 
 // As in "1.", "1)" and "(1)".
 pub type Brackets = neither | closing | both
@@ -45,9 +56,19 @@ const digits = ascii_set("0123456789")
 const dots_and_spaces = ascii_set(". ")
 const label_endings = ascii_set(".:) ")
 
+// The labels of a typed line whose words begin at the column `start`.
+pub fn labels_at(chars: [Char], start: Int) -> List<Label> {
+  labels_of(text_of(chars[start..].map(char => if is_space(char) { ' ' } else { char })))
+}
+
+// Whether the line's first label has the number 1, as "1.", "(1)" and "Q1" have.
+pub fn is_numbered_one(chars: [Char], start: Int) -> Bool {
+  labels_at(chars, start).first()?.name.to_int() == 1
+}
+
 // The label that a line begins with, and then any that begin lists straight after it, as in
 // "1. (a)". `line` has no spaces at its start, and only plain ones elsewhere.
-pub fn labels_of(line: Str) -> List<Label> {
+fn labels_of(line: Str) -> List<Label> {
   (first_word, _) = line.cut(' ')
   if first_word is "-" | "*" | "•" { return [label_named(first_word, :bullet)] }
 

@@ -1,3 +1,5 @@
+import ./cells { text_of }
+
 // "H" for a heading, "P" for prose, and the depth for part of an exercise.
 fn shape(text: Str) -> Text {
   marks = read_outline(text).map(paragraph => match paragraph.kind {

@@ -2,8 +2,9 @@
 // always save paper, so each idea is tried by breaking the handout into sheets again.
 import ./braille { translate }
 import ./breaks { find_asked_starts }
+import ./labels { labels_at }
 import ./layout { Layout, Row, margins_of, rows_of, sides_of }
-import ./outline { Paragraph, labels_at }
+import ./outline { Paragraph }
 import ./paper { Width }
 import ./signs { is_space }
 import ./typed_text { Extract }
