@@ -4,6 +4,9 @@ import ./desk
 import ./places { Place, place_after, row_at, text_before }
 import ./typed_text { Extract }
 
+// The id of the editor's textarea.
+pub const field_id = "handout-text"
+
 pub table Half | title: Str {
   text         | "Text"
   braille      | "Braille"
@@ -19,7 +22,7 @@ pub live current_row = if @caret is some(place) { row_at(desk.laid_out.rows, pla
 pub fn show(chosen: Half) { @half = chosen }
 
 pub fn field() -> HTMLTextAreaElement? {
-  (try document.get_element_by_id("handout-text")).as<HTMLTextAreaElement>()
+  (try document.get_element_by_id(field_id)).as<HTMLTextAreaElement>()
 }
 
 pub fn read_caret() {

@@ -23,7 +23,7 @@ pub view Editor() {
           for index, line in @lines key index { <TypedLine index={index} line={line}/> }
         </div>
         <textarea
-          id="handout-text"
+          id={cursor.field_id}
           key={(desk.open_id, text_field.renewals)}
           aria-label="Handout text"
           aria-describedby="syntax"

@@ -1,13 +1,14 @@
 import icons { Icon }
 import widgets/menus
 import widgets/toasts
+import ./cursor
 import ./desk
 import ./sample { sample }
 import ./shelf { title_of }
 
 fn start(text: Text) {
   desk.start_handout(text)
-  Window.focus("handout-text")
+  Window.focus(cursor.field_id)
 }
 
 action delete_handout() {

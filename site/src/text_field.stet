@@ -3,7 +3,6 @@
 import browser
 import ./cursor
 import ./desk
-import ./places { changed_lines }
 
 // Chromium lays the text out again for each line that's typed in, so thousands take many seconds.
 const most_lines_retyped = 200
@@ -33,7 +32,7 @@ pub fn take_input(text: Str) {
   cursor.read_caret()
 }
 
-fn has_focus() -> Bool { document.active_element?.id == "handout-text" }
+fn has_focus() -> Bool { document.active_element?.id == cursor.field_id }
 
 // Changes the open handout, in one step that Ctrl+Z can take back if the browser allows.
 pub fn rewrite(text: Str) {
@@ -60,3 +59,28 @@ fn retype(text: Str) {
   focused?.focus(prevent_scroll: true)
   scroller.scroll_top = top
 }
+
+// These lines go in place of what's between two positions, which count UTF-16 units.
+data Change { from: Int, to: Int, lines: List<Text> }
+
+// The lines from the first that differs to the last.
+fn changed_lines(earlier: Str, later: Str) -> Change {
+  (was, now) = (earlier.split('\n').list(), later.split('\n').list())
+  most_kept = min(was.size, now.size) - 1
+  var above = 0, below = 0
+  while above < most_kept and was[above] == now[above] { above += 1 }
+  while above + below < most_kept and was[was.size - 1 - below] == now[now.size - 1 - below] {
+    below += 1
+  }
+
+  Change {
+    from: was.first_items(above).sum(line => line.utf16_size() + 1),
+    to: earlier.utf16_size() - was.last_items(below).sum(line => line.utf16_size() + 1),
+    lines: now[above..now.size - below].map(line => "{line}"),
+  }
+}
+
+expect changed_lines("🙂\n₹\na\n₹\nb", "🙂\nRs\na\nRs\nb")
+  == Change { from: 3, to: 8, lines: ["Rs", "a", "Rs"] }
+
+expect changed_lines("é", "") == Change { from: 0, to: 1, lines: [""] }
