@@ -1,8 +1,8 @@
 // From print to braille.
-import ./capitals { mark_capitals }
+import ./capitals { add_capital_signs }
 import ./cells { Cell }
 import ./fidelity { spells, typed_cells }
-import ./numbers { has_no_false_digits, mark_numbers }
+import ./numbers { has_no_false_digits, add_number_signs }
 import ./reading_on { is_readable }
 import ./spelling { spell }
 
@@ -13,5 +13,5 @@ pub fn translate(line: [Char], start: Int = 0) -> List<Cell> {
   claim is_readable(result)
 
   // Numbers come last, since a capital sign ends a number and so saves a letter sign.
-  mark_numbers(mark_capitals(spell(line, start: start)))
+  add_number_signs(add_capital_signs(spell(line, start: start)))
 }

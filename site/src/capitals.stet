@@ -8,30 +8,30 @@ const fewest_words_in_a_passage = 3
 // Capitals that one indicator announces, up to the index `end`.
 type Stretch { end: Int, opening: Text, closing: Text = "" }
 
-pub fn mark_capitals(spelled: [Cell]) -> List<Cell> {
+pub fn add_capital_signs(spelled: [Cell]) -> List<Cell> {
   claim typed_cells(result) == typed_cells(spelled)
   claim if has_no_lookalikes(spelled) { has_no_lookalikes(result) }
   claim if has_whole_words(spelled) { has_whole_words(result) }
 
-  var marked = List<Cell>(), at = 0
+  var signed = List<Cell>(), at = 0
   while at < spelled.size {
-    invariant 0 <= at <= spelled.size and typed_cells(marked) == typed_cells(spelled[..at])
-    invariant if has_no_space_after_dot_five(spelled) { has_no_space_after_dot_five(marked) }
-    invariant if ends_in_dot_five(marked) { ends_in_dot_five(spelled[..at]) }
+    invariant 0 <= at <= spelled.size and typed_cells(signed) == typed_cells(spelled[..at])
+    invariant if has_no_space_after_dot_five(spelled) { has_no_space_after_dot_five(signed) }
+    invariant if ends_in_dot_five(signed) { ends_in_dot_five(spelled[..at]) }
 
     if is_capital(spelled[at]) {
       stretch = stretch_at(spelled, at)
-      marked.append(indicator(stretch.opening, spelled[at].column))
-      marked.extend(spelled[at..stretch.end])
-      marked.append(indicator(stretch.closing, spelled[stretch.end - 1].column))
+      signed.append(indicator(stretch.opening, spelled[at].column))
+      signed.extend(spelled[at..stretch.end])
+      signed.append(indicator(stretch.closing, spelled[stretch.end - 1].column))
       at = stretch.end
     } else {
-      marked.push(spelled[at])
+      signed.push(spelled[at])
       at += 1
     }
   }
 
-  marked
+  signed
 }
 
 fn is_capital(cell: Cell) -> Bool { cell.print is some('A'..='Z') }

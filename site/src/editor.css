@@ -18,7 +18,7 @@
 .layers { position: relative; min-height: 100% }
 
 /* The two layers have to wrap alike, so whatever affects that is set for both. */
-.marks, textarea {
+.highlights, textarea {
   padding: 1rem 4.25rem 3rem 1.75rem;
   font: 16px / 26px var(--font-sans);
   letter-spacing: normal;
@@ -26,7 +26,7 @@
   overflow-wrap: break-word;
   tab-size: 4;
 }
-.marks { color: transparent; forced-color-adjust: none; user-select: none }
+.highlights { color: transparent; forced-color-adjust: none; user-select: none }
 
 textarea {
   position: absolute;

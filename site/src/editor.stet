@@ -1,12 +1,12 @@
 // An ordinary textarea, so that typing and undo are the browser's own. A clear copy of its text
-// lies behind it and wraps in the same way, and carries the marks.
+// lies behind it and wraps in the same way, and carries the highlights.
 import ./cursor
 import ./desk
-import ./marking { MarkedLine, mark_up }
+import ./highlights { ShownLine, highlight_lines }
 import ./text_field
 
 pub view Editor() {
-  live lines = mark_up(desk.text, desk.laid_out, desk.flagged, desk.savings)
+  live lines = highlight_lines(desk.text, desk.laid_out, desk.flagged, desk.savings)
 
   <div class="editor">
     <p class="syntax" id="syntax">
@@ -19,7 +19,7 @@ pub view Editor() {
     </p>
     <div class="scroller">
       <div class="layers">
-        <div class="marks" aria-hidden="true">
+        <div class="highlights" aria-hidden="true">
           for index, line in @lines key index { <TypedLine index={index} line={line}/> }
         </div>
         <textarea
@@ -39,7 +39,7 @@ pub view Editor() {
   </div>
 }
 
-view TypedLine(index: Int, line: MarkedLine) {
+view TypedLine(index: Int, line: ShownLine) {
   <div
     id="typed-{index}"
     class="typed"
@@ -57,7 +57,7 @@ view TypedLine(index: Int, line: MarkedLine) {
           <span class="sheet-start"><b>"Sheet {side.sheet}"</b></span>
         }
       }
-      <span class={piece.mark.name}>{piece.text}</span>
+      <span class={piece.highlight.name}>{piece.text}</span>
     }
   </div>
 }

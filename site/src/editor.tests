@@ -4,9 +4,9 @@ import ./page_helpers { flip_switch, tab_with }
 
 with test_tabs
 
-test "unsupported characters are marked in the text and on the sheet" {
+test "unsupported characters are highlighted in the text and on the sheet" {
   tab = tab_with("Pay ₹5\n\n# 🙂 for जल")
-  expect tab.texts(css(".marks .flagged")) == ["₹", "🙂", "जल"]
+  expect tab.texts(css(".highlights .flagged")) == ["₹", "🙂", "जल"]
   expect tab.texts(css(".sheet .tint-missing")) == ["₹", "🙂", "ज", "ल"]
 }
 
@@ -73,8 +73,8 @@ test "a break says that it waits, for just as long as its exercise fits on a she
   expect tab.texts(css("#typed-3 .sheet-start")) == ["Sheet 2"]
 }
 
-test "the textarea lies exactly over its marks" {
+test "the textarea lies exactly over its highlights" {
   set_time_limit(120s)
   tab = tab_with(hellos(40))
-  expect tab.bounding_box("Handout text") == tab.bounding_box(css(".marks"))
+  expect tab.bounding_box("Handout text") == tab.bounding_box(css(".highlights"))
 }

@@ -32,7 +32,7 @@ spec fn invents_nothing(cells: [Cell], line: [Char], to: Int) -> Bool {
   }
 }
 
-// Only a mark may take more than one cell.
+// Only punctuation may take more than one cell.
 spec fn is_in_order(cells: [Cell]) -> Bool {
   every at in 1..cells.size {
     cells[at - 1].column < cells[at].column

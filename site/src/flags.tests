@@ -15,16 +15,16 @@ test "an invisible character is named by its code" {
 
 // The proofs take this list as given. A character that slipped onto it would never be flagged.
 test "just the listed characters are supported, and only spaces count as spaces" {
-  var marks = "", spaces = ""
+  var printed = "", spaces = ""
   for char in '\u{0}'..='\u{10ffff}' {
     if signs.is_space(char) {
       spaces.push_char(char)
     } else if is_supported(char) {
-      marks.push_char(char)
+      printed.push_char(char)
     }
   }
 
-  expect marks
+  expect printed
     == `!"#$%&'()*+,-./0123456789:;<=>?@ABCDEFGHIJKLMNOPQRSTUVWXYZ[\]_`
       + `abcdefghijklmnopqrstuvwxyz{}£°×÷‐‑–—‘’“”•…€−`
   expect spaces

@@ -51,7 +51,7 @@ spec fn without_signs(row: [Cell]) -> [Cell] {
   row.filter(cell => cell.role is not :number_sign | :letter_sign)
 }
 
-pub fn mark_numbers(spelled: [Cell]) -> List<Cell> {
+pub fn add_number_signs(spelled: [Cell]) -> List<Cell> {
   claim has_no_false_digits(result)
   claim has_no_missed_digits(result)
   claim without_signs(result) == without_signs(spelled)

@@ -2,13 +2,13 @@ import ./cells { text_of }
 
 // "H" for a heading, "P" for prose, and the depth for part of an exercise.
 fn shape(text: Str) -> Text {
-  marks = read_outline(text).map(paragraph => match paragraph.kind {
+  codes = read_outline(text).map(paragraph => match paragraph.kind {
     :heading => "H"
     :prose => "P"
     :exercise(depth) => "{depth}"
   })
 
-  marks.join("")
+  codes.join("")
 }
 
 test "headings, prose and exercises are told apart, and empty lines are dropped" {

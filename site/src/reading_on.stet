@@ -51,7 +51,8 @@ pub spec fn read_as_paragraphs(rows: [List<Cell>]) -> Bool {
   read_on_rightly(rows) and not carry_number_over(rows)
 }
 
-// Some marks begin with dot 5. If one ended a word, it could be taken for the continuation sign.
+// Some punctuation signs begin with dot 5. If one ended a word, it could be taken for the
+// continuation sign.
 pub spec fn has_no_space_after_dot_five(row: [Cell]) -> Bool {
   every at in 1..row.size {
     if row[at].role == :space { row[at - 1].pattern != '⠐' }
@@ -62,7 +63,7 @@ pub spec fn ends_in_dot_five(row: [Cell]) -> Bool {
   row.size > 0 and row[row.size - 1].pattern == '⠐'
 }
 
-// No word stops partway through such a mark.
+// No word stops partway through such a sign.
 pub spec fn has_whole_words(row: [Cell]) -> Bool {
   opaque
 

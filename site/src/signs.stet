@@ -31,7 +31,7 @@ pub fn letter(char: Char) -> Pattern { alphabet[Int(char.lower_ascii()) - Int('a
 
 pub fn digit(char: Char) -> Pattern { digits[Int(char) - Int('0')] }
 
-// Each mark's usual sign. A few depend on what's around them, which spelling.stet decides.
+// The usual punctuation signs. A few depend on what's around them, which spelling.stet decides.
 pub table punctuation(char: Char) -> Str? {
   ','               => "⠂"
   ';'               => "⠆"

@@ -164,7 +164,7 @@ fn must_close_later(line: [Char], column: Int) -> Bool {
 // A keyboard has one key for both ends of a quotation, but braille has a sign for each.
 type OpenQuotes { in_double: Bool = false, in_single: Bool = false }
 
-// Gives none for a mark that is neither end, such as the one for inches.
+// Gives none for a quote that is neither end, such as the one for inches.
 fn OpenQuotes.double_sign(edit self, line: [Char], column: Int) -> Text? {
   closes = line[column] == '”' or (line[column] == '"' and @in_double)
   @in_double = not closes and (line[column] == '“' or can_open(line, column))
@@ -173,7 +173,7 @@ fn OpenQuotes.double_sign(edit self, line: [Char], column: Int) -> Text? {
 
 // Gives none for an apostrophe.
 fn OpenQuotes.single_sign(edit self, line: [Char], column: Int) -> Text? {
-  // A curly mark may close a quotation that began on an earlier line.
+  // A curly quote may close a quotation that began on an earlier line.
   closes = if must_close_single(line, column) {
     @in_single or line[column] == '’'
   } else {

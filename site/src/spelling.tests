@@ -26,7 +26,7 @@ test "straight quotes open and close as curly ones do" {
   expect spelled_out(`a,"b"`) == "⠁⠂⠦⠃⠴"
 }
 
-test "apostrophes and inch marks aren't quotes" {
+test "apostrophes and inch signs aren't quotes" {
   expect spelled_out(each("'i'd'", "‘i’d’")) == "⠠⠦⠊⠄⠙⠠⠴"
   expect spelled_out("bees' hive") == "⠃⠑⠑⠎⠄ ⠓⠊⠧⠑"
   expect spelled_out("'tis") == "⠄⠞⠊⠎"

@@ -69,7 +69,7 @@ fn sheets_after(text: Str, cuts: [Extract], paper: Paper) -> Int {
   Layout(lines.map(line => text_of(line)).join("\n"), paper).sheet_count()
 }
 
-// Cuts the marked words of each saving, as the teacher would, and counts the sheets again.
+// Cuts the highlighted words of each saving, as the teacher would, and counts the sheets again.
 fn checked_savings(text: Str, paper: Paper) -> List<Saving> {
   before = Layout(text, paper)
   found = find_savings(before)
@@ -170,8 +170,8 @@ test "a trim doesn't cut a label, or a heading's only word" {
 test "a saving holds where a cut would unmake a label, or make one" {
   above = each("a\nb", "1. a\n(a) b")
   opening = each("# a", "#  a b", "Exercise 1", "Q 2", "3 a", "A. B", "b c", "- a", "(a) b")
-  for marks in 0..24 {
-    for ending in [".{"!".repeat(marks)}", ".{" !".repeat(marks)}"] {
+  for count in 0..24 {
+    for ending in [".{"!".repeat(count)}", ".{" !".repeat(count)}"] {
       _ = checked_savings("{above}\n{opening}{ending}\nc\nd", small)
     }
   }

@@ -183,7 +183,7 @@ test "whatever changes the text, undo and redo give only texts that the handout 
       tab.press_in(field, keys)
       text = tab.value(field)
       expect (step, text, had.has(text)) == (step, text, true)
-      drawn = tab.texts(css(".typed > :is(.unmarked, .flagged, .trim)"))
+      drawn = tab.texts(css(".typed > :is(.ordinary, .flagged, .trim)"))
       expect drawn.join("").words().list().join("") == text.words().list().join("")
     }
   }

@@ -18,7 +18,8 @@ type Counting =
   | romans
   | bullets
 
-table Marks | before: Str | after: Str | exercise: Str | question: Str | bullet: Str {
+// The ways that a list's labels can be written.
+table Form  | before: Str | after: Str | exercise: Str | question: Str | bullet: Str {
   full_stop | ""          | "."        | "Exercise "   | "Q"           | "-"
   bracket   | ""          | ")"        | "EXERCISE "   | "Q."          | "*"
   brackets  | "("         | ")"        | "Ex. "        | "Question "   | "•"
@@ -29,7 +30,7 @@ const romans = "i ii iii iv v vi vii viii ix x xi xii".words().list().map(word =
 // A list, and how many of its items have been typed.
 data Numbering {
   counting: Counting,
-  marks: Marks,
+  form: Form,
   items: Int = 1,
   // The first of its items on the line that has its last.
   first_on_line: Int = 1,
@@ -43,10 +44,10 @@ fn Numbering.is_at(self, item: Int) -> Bool { @items == item or @first_on_line =
 fn Numbering.label(self) -> Text {
   capital = "{Char(u8(Int('A') + @items - 1))}"
   name = match @counting {
-    :exercises => return "{@marks.exercise}{@items}"
-    :lettered_exercises => return "{@marks.exercise}{capital}"
-    :questions => return "{@marks.question}{@items}"
-    :bullets => return @marks.bullet
+    :exercises => return "{@form.exercise}{@items}"
+    :lettered_exercises => return "{@form.exercise}{capital}"
+    :questions => return "{@form.question}{@items}"
+    :bullets => return @form.bullet
     :numbers => "{@items}"
     :letters => capital.lower_ascii()
     :capitals => capital
@@ -54,7 +55,7 @@ fn Numbering.label(self) -> Text {
     :capital_romans => romans[@items - 1].upper_ascii()
   }
 
-  "{@marks.before}{name}{@marks.after}{if @has_names { " M. K." } else { "" }}"
+  "{@form.before}{name}{@form.after}{if @has_names { " M. K." } else { "" }}"
 }
 
 // Whether each of these is an exercise inside the one before, and none is a part.
@@ -78,8 +79,8 @@ fn can_nest(inner: Numbering, lists: [Numbering]) -> Bool {
     :exercises | :lettered_exercises => false
     :capital_romans | :questions => is_exercise
     :capitals => is_exercise or last.counting is :questions | :numbers | :letters | :romans
-    :numbers if inner.marks == :full_stop and not has_word => is_exercise
-    :numbers => alike.all(list => list.marks != inner.marks)
+    :numbers if inner.form == :full_stop and not has_word => is_exercise
+    :numbers => alike.all(list => list.form != inner.form)
     :romans =>
       alike.is_empty() and not lists.any(list => list.counting == :letters and list.is_at(8))
     :letters | :bullets => alike.is_empty()
@@ -91,7 +92,7 @@ fn can_go_on(lists: [Numbering], level: Int) -> Bool {
   list = lists[level]
   is_next_option = list.counting == :capitals
     and lists[level + 1..].any(
-      inner => inner.counting == :capitals and inner.marks == list.marks and inner.is_at(list.items)
+      inner => inner.counting == :capitals and inner.form == list.form and inner.is_at(list.items)
     )
   list.items < romans.size and not is_next_option
 }
@@ -101,8 +102,8 @@ type Items = Int where 1 <= it <= 4
 type Unlabelled = words | empty_line | heading
 
 type Step =
-  | begin_list(Counting, Marks)
-  | begin_on_same_line(Counting, Marks)
+  | begin_list(Counting, Form)
+  | begin_on_same_line(Counting, Form)
   | begin_names(is_spaced_out: Bool)
   | go_on(levels_out: Levels, items: Items)
   | go_on_same_line
@@ -117,9 +118,8 @@ fn worksheet(steps: [Step]) -> List<Item> {
   var sheet = Worksheet {}
   for step in steps {
     match step {
-      :begin_list(counting, marks) => sheet.begin_list(Numbering { counting, marks })
-      :begin_on_same_line(counting, marks) =>
-        sheet.begin_on_same_line(Numbering { counting, marks })
+      :begin_list(counting, form) => sheet.begin_list(Numbering { counting, form })
+      :begin_on_same_line(counting, form) => sheet.begin_on_same_line(Numbering { counting, form })
       :begin_names(is_spaced_out) => sheet.begin_names(is_spaced_out)
       :go_on_same_line => sheet.go_on_same_line()
       :go_on(levels_out, items) => sheet.go_on(max(sheet.lists.size - 1 - levels_out, 0), items)
@@ -153,7 +153,7 @@ fn Worksheet.begin_on_same_line(edit self, list: Numbering) {
 // As in "A. M. K. Gandhi". It takes a second option to show that the first isn't a sentence.
 fn Worksheet.begin_names(edit self, is_spaced_out: Bool) {
   if @lists.last()?.counting is not some(:questions | :numbers | :letters | :romans) { return }
-  @begin_list(Numbering { counting: :capitals, marks: :full_stop, has_names: true })
+  @begin_list(Numbering { counting: :capitals, form: :full_stop, has_names: true })
   if is_spaced_out { @add(:empty_line) }
   @go_on(@lists.size - 1, 1)
 }
@@ -231,19 +231,19 @@ fn expect_nothing_split(items: [Item], paper: Paper) {
 
 test "the items of a list all start in their level's cell" (
   counting: Counting,
-  marks: Marks,
+  form: Form,
   steps: List<Step>,
 ) {
-  expect_right_levels(worksheet([:begin_list(counting, marks)] + steps.first_items(40)))
+  expect_right_levels(worksheet([:begin_list(counting, form)] + steps.first_items(40)))
 }
 
 test "a question and its options that fit on a sheet are on one" (
   counting: Counting,
-  marks: Marks,
+  form: Form,
   steps: List<Step>,
   paper: Paper,
 ) {
-  expect_nothing_split(worksheet([:begin_list(counting, marks)] + steps.first_items(40)), paper)
+  expect_nothing_split(worksheet([:begin_list(counting, form)] + steps.first_items(40)), paper)
 }
 
 // Generated steps seldom get deep, or as far as "(i)" and "I.", so these favour going in and on.
@@ -259,8 +259,8 @@ fn long_worksheet(seed: Int) -> List<Item> {
       19..=23 => :go_on_same_line
       24 => :begin_names(dice.below(2) == 0)
       25..=28 =>
-        :begin_on_same_line(Counting.all[dice.below(Counting.all.size)], Marks.all[dice.below(3)])
-      else => :begin_list(Counting.all[dice.below(Counting.all.size)], Marks.all[dice.below(3)])
+        :begin_on_same_line(Counting.all[dice.below(Counting.all.size)], Form.all[dice.below(3)])
+      else => :begin_list(Counting.all[dice.below(Counting.all.size)], Form.all[dice.below(3)])
     })
   }
 
@@ -314,11 +314,11 @@ test "a list of 1. and 2. nests under any part of an exercise whose label has a 
   exercise = each(Counting.exercises, :lettered_exercises, :questions)
   part = Numbering {
     counting: each(Counting.capitals, :letters, :romans, :bullets, :numbers),
-    marks: each(Marks.bracket, :brackets),
+    form: each(Form.bracket, :brackets),
   }
 
   numbers: List<Step> = [:begin_list(:numbers, :full_stop), :go_on(0, 1)]
-  steps: List<Step> = [:begin_list(exercise, :full_stop), :begin_list(part.counting, part.marks)]
+  steps: List<Step> = [:begin_list(exercise, :full_stop), :begin_list(part.counting, part.form)]
   items = worksheet(steps + numbers + [:go_on(1, 1)] + numbers + [:go_on(2, 1)])
   expect items.map(item => item.kind?.depth() else -1) == [0, 1, 2, 2, 1, 2, 2, 0]
   expect_right_levels(items)

@@ -1,4 +1,4 @@
-// Cuts the typed text into pieces, so that the editor can mark some of them.
+// Cuts the typed text into pieces, so that the editor can highlight some of them.
 import ./flags { Flag }
 import ./layout { Layout }
 import ./outline { Kind }
@@ -7,22 +7,27 @@ import ./syntax { is_sheet_break }
 import ./trims { Saving }
 import ./typed_text { Extract, lines_of }
 
-pub type Mark = unmarked | flagged | trim
+pub type Highlight = ordinary | flagged | trim
 
 // `starts` is the side that begins here, for any but the first.
-pub data Piece { text: Text, mark: Mark = :unmarked, starts: Side? = none }
+pub data Piece { text: Text, highlight: Highlight = :ordinary, starts: Side? = none }
 
 // An empty line has no kind, and nor has a break.
-pub data MarkedLine {
+pub data ShownLine {
   pieces: List<Piece>,
   is_break: Bool,
   is_waiting: Bool = false,
   kind: Kind? = none,
 }
 
-pub fn mark_up(text: Str, layout: Layout, flags: [Flag], savings: [Saving]) -> List<MarkedLine> {
+pub fn highlight_lines(
+  text: Str,
+  layout: Layout,
+  flags: [Flag],
+  savings: [Saving],
+) -> List<ShownLine> {
   // Each character is a piece at first, so that a column can index them.
-  var lines = lines_of(text).map(chars => MarkedLine {
+  var lines = lines_of(text).map(chars => ShownLine {
     pieces: chars.map(char => Piece { text: "{char}" }),
     is_break: is_sheet_break(chars),
   })
@@ -46,17 +51,19 @@ pub fn mark_up(text: Str, layout: Layout, flags: [Flag], savings: [Saving]) -> L
     lines[row.line].pieces[row.cells[0].column].starts = layout.paper.side(index)
   }
 
-  lines.map(line => MarkedLine { ..line, pieces: merged(line.pieces) })
+  lines.map(line => ShownLine { ..line, pieces: merged(line.pieces) })
 }
 
-fn paint(edit lines: List<MarkedLine>, extract: Extract, mark: Mark) {
-  for column in extract.from..extract.to { lines[extract.line].pieces[column].mark = mark }
+fn paint(edit lines: List<ShownLine>, extract: Extract, highlight: Highlight) {
+  for column in extract.from..extract.to {
+    lines[extract.line].pieces[column].highlight = highlight
+  }
 }
 
 fn merged(pieces: [Piece]) -> List<Piece> {
   var runs = List<Piece>()
   for piece in pieces {
-    if runs.last()?.mark == piece.mark and piece.starts is none {
+    if runs.last()?.highlight == piece.highlight and piece.starts is none {
       runs[runs.size - 1].text.add(piece.text)
     } else {
       runs.push(piece)
