@@ -145,6 +145,11 @@ pub fn read_outline(text: Str) -> List<Paragraph> {
 // A marked line goes inside the nearest that has fewer marks. If that's prose, it's now an
 // exercise.
 fn place_marked(edit above: List<Paragraph>, marks: Int) -> Kind {
+  proved require marks > 0 and follow_marks(above)
+  claim every added: Paragraph {
+    if added.marks == marks and added.kind == result { follow_marks(above + [added]) }
+  }
+
   outer = above.find_last_where(paragraph => paragraph.marks < marks) else return :prose
   if above[outer].kind == :heading { return :prose }
   if above[outer].kind == :prose { above[outer].kind = :exercise(0) }
