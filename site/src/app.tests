@@ -9,6 +9,42 @@ test "a first visit shows a sample that runs onto a second sheet" {
   expect tab.texts(css(".sheet .print"))[0] == "The Thirsty Crow"
 }
 
+test "the worksheet in README.md takes the sheets and gives the braille that it says" {
+  tab = open_tab("/")
+  tab.click("My handouts")
+  tab.click("New handout")
+  worksheet = """
+    # The Crow
+    Class 4b
+    A thirsty crow saw a pot.
+    1. Who was thirsty?
+    2. Fill in the blanks.
+    (a) The crow saw a ___.
+    (b) It has 2 l__s.
+    """
+  tab.type("Handout text", worksheet)
+  expect tab.texts(css(".sheet header span")) == ["7 of 25 lines"]
+  tab.click("40 cells × 25 lines")
+  tab.type("Lines on a sheet", "5")
+  tab.press("escape")
+  expect tab.texts(css(".sheet header span")) == ["4 of 5 lines", "3 of 5 lines"]
+
+  first = """
+                   ⠠⠞⠓⠑ ⠠⠉⠗⠕⠺
+      ⠠⠉⠇⠁⠎⠎ ⠼⠙⠰⠃
+      ⠠⠁ ⠞⠓⠊⠗⠎⠞⠽ ⠉⠗⠕⠺ ⠎⠁⠺ ⠁ ⠏⠕⠞⠲
+    ⠼⠁⠲ ⠠⠺⠓⠕ ⠺⠁⠎ ⠞⠓⠊⠗⠎⠞⠽⠦
+    """
+  second = """
+    ⠼⠃⠲ ⠠⠋⠊⠇⠇ ⠊⠝ ⠞⠓⠑ ⠃⠇⠁⠝⠅⠎⠲
+      ⠐⠣⠁⠐⠜ ⠠⠞⠓⠑ ⠉⠗⠕⠺ ⠎⠁⠺ ⠁ ⠨⠤⠲
+      ⠐⠣⠃⠐⠜ ⠠⠊⠞ ⠓⠁⠎ ⠼⠃ ⠇⠨⠤⠨⠤⠎⠲
+    """
+  tab.click("Get braille")
+  tab.click("Copy")
+  expect tab.copied() == "{first}\n\u{c}{second}\n".replace(" ", "\u{2800}")
+}
+
 test "the key draws the signs that it describes" {
   tab = open_tab("/")
   tab.click("Reading the dots")

@@ -173,6 +173,7 @@ test "the mends that README.md gives" {
   expect shape("a. Who?\n> (a) x\n> (b) x\nb. Why?") == "0110"
   expect shape("1. Do.\nA. x\n> 1. box\n> 2. child\nB. x\n> 1. hot\n2. Write.") == "0122120"
   expect shape("(h) Who?\n> (i) x\n> (ii) x") == "011"
+  expect shape("B. Pick.\n1. Who?\n> (A) x\n> (B) x\n> C. x") == "01222"
   expect shape("B. Pick.\n1. Who?\n> A. x\n> B. x\nC. Match.") == "01220"
 }
 
