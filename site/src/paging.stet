@@ -72,7 +72,10 @@ pub fn side_end(rows: [Level], from: Int, room: Int) -> Int {
   claim from < result <= min(from + room, rows.size)
   claim splits_nothing(rows, room, result) and wastes_nothing(rows, room, from, result)
 
-  for at in from + 1..rows.size {
+  var at = from + 1
+  while at < rows.size {
+    invariant from < at <= from + room
+
     // Whatever has begun, and fits on a side, will end on this one.
     invariant every start in 0..at {
       every end in 0..=rows.size {
@@ -80,10 +83,10 @@ pub fn side_end(rows: [Level], from: Int, room: Int) -> Int {
       }
     }
 
-    // A row moves with what follows only if it can leave the rows above it.
-    if end_with_what_follows(rows, at, room) > from + room and not splits_whole(rows, room, at) {
-      return at
-    }
+    // What's kept with this row stays or moves as one, unless the row can't leave those above it.
+    kept_to = end_with_what_follows(rows, at, room)
+    if kept_to > from + room and not splits_whole(rows, room, at) { return at }
+    at = if kept_to <= from + room { kept_to } else { at + 1 }
   }
 
   rows.size

@@ -60,10 +60,14 @@ pub spec fn splits_nothing(rows: [Level], room: Int, end: Int) -> Bool {
 
 // Whether ending a side before the row `end` would split a whole that fits on one.
 pub fn splits_whole(rows: [Level], room: Int, end: Int) -> Bool {
-  proved require 0 <= end <= rows.size and room > 0
+  proved require 0 <= end < rows.size and room > 0
   claim result == not splits_nothing(rows, room, end)
 
+  // A whole takes in only what runs over from its first row, or is deeper than that.
+  (is_run_over, depth) = (rows[end].is_run_over, rows[end].kind.depth())
+  if not is_run_over and depth == 0 { return false }
   for from in max(end - room, 0)..end {
+    if not is_run_over and rows[from].kind.depth() >= depth { continue }
     if longest_whole_end(rows, from, from + room) is some(to) and to > end { return true }
   }
 
@@ -83,21 +87,28 @@ pub fn longest_whole_end(rows: [Level], from: Int, limit: Int) -> Int? {
     if is_whole(rows, from, to) { result is some(end) and to <= end }
   }
 
-  if continues_heading(rows[from]) { return none }
-  end = if rows[from].kind == :heading { heading_end(rows, from) } else { exercise_end(rows, from) }
-  if end <= limit { return end }
-  tied_end = deeper_rows_end(rows, from, only_tied: true)
-  if from + 1 < tied_end <= limit { tied_end } else { none }
+  match rows[from].kind {
+    :prose => from + 1
+    :heading => {
+      if rows[from].is_run_over { return none }
+      end = heading_end(rows, from)
+      if end <= limit { end } else { none }
+    }
+    :exercise(_) => {
+      end = exercise_end(rows, from)
+      if end <= limit { return end }
+      tied_end = deeper_rows_end(rows, from, only_tied: true)
+      if from + 1 < tied_end <= limit { tied_end } else { none }
+    }
+  }
 }
 
 // The end of the heading that begins at `from`, however long it is.
 fn heading_end(rows: [Level], from: Int) -> Int {
   var end = from + 1
-  while end < rows.size and continues_heading(rows[end]) { end += 1 }
+  while end < rows.size and rows[end].kind == :heading and rows[end].is_run_over { end += 1 }
   end
 }
-
-fn continues_heading(row: Level) -> Bool { row.kind == :heading and row.is_run_over }
 
 // The end of the exercise or part that begins at `at`, however long it is. Any other row stands by
 // itself.
